@@ -1,0 +1,32 @@
+// dupfolders FOLDER...
+import cli
+import io
+import ./report
+import ./scan
+
+// The exit codes, apart from 0.
+const some_entries_unknown: u8 = 1
+const could_not_start: u8 = 2
+const output_lost: u8 = 3
+
+type Folders = List<cli.File> where it.size > 0
+
+// Finds repeated folders, folders contained in others, and then repeated files. It only reads.
+data Options { folders: Folders }
+
+Options is cli.Cli { folders as "FOLDER" }
+
+fn main() -> u8 {
+  options = cli.read<Options>("dupfolders") catch e { return cli.report(e) }
+  drive = scan.scan(options.folders.map(folder => folder.path())) catch e {
+    return io.report(could_not_start, "dupfolders: {e}")
+  }
+
+  for warning in report.warnings(drive.tree) { io.print_error("dupfolders: {warning}") }
+  io.with_stdout(add => add(report.summary(drive.tree))) catch e {
+    return io.report(output_lost, "dupfolders: the report is incomplete: {e}")
+  }
+
+  is_partial = drive.tree.entries.any(entry => entry.problem is some(:unreadable(_) | :changed))
+  if is_partial { some_entries_unknown } else { 0 }
+}

@@ -1,0 +1,135 @@
+// Lists everything below the folders that the user named. It follows no link below them, and stays
+// on each one's file system, because a share that's mounted twice would look like its own copy.
+import file_details
+import io
+import unix { Metadata }
+import ./tree { EntryId, File, FileId, Kind, Problem, Stamp, Tree }
+
+// A tree, and the open top folders through which its entries are reached.
+pub data Drive { tree: Tree, tops: Map<EntryId, io.Folder> }
+
+// Returns the open folder from which `Tree.path_below_top` leads to this entry.
+pub fn Drive.top_of(self, id: EntryId) -> read io.Folder {
+  @tops.get(@tree.entries[id].top) else panic("the scan keeps each top folder open")
+}
+
+// A name in a folder, and what it was when it was examined.
+pub data Listed { name: Text, found: Found }
+pub type Found = folder(Stamp) | file(Metadata) | link(target: List<u8>) | other | failed(Problem)
+
+fn examine(folder: io.Folder, name: Str) -> Found {
+  metadata = file_details.metadata_in(folder, name) else fail folder.error(name, :missing)
+  match metadata.kind {
+    :folder => :folder(Stamp.of(metadata))
+    :file => :file(metadata)
+    :link => :link(file_details.link_target_in(folder, name))
+    :pipe | :socket | :char_device | :block_device | :unknown => :other
+  }
+}
+
+// Returns all the folder's names, in order. One that can't be examined is still there.
+pub fn list(folder: io.Folder) -> List<Listed> {
+  folder.list_names().map(name => {
+    found = examine(folder, name) catch e { Found.failed(Problem.of(e.reason)) }
+    Listed { name, found }
+  })
+}
+
+// Calls `f` with the folder at `path` below `top`, or with `top` itself if the path is empty.
+pub fn with_folder<T: Owned>(top: io.Folder, path: Str, f: fn(io.Folder) -> T fails io.Error) -> T {
+  if path.is_empty() { f(top) } else { f(top.subfolder(path)) }
+}
+
+type Scanner {
+  tree: Tree = Tree {},
+  // Hard links share a stamp. The inode alone won't do, as some network disks repeat its number.
+  file_ids: Map<Stamp, FileId> = Map(),
+  seen_folders: Set<(Int, Int)> = Set(),  // by device and inode
+}
+
+fn Scanner.has_seen(self, folder: Stamp) -> Bool {
+  @seen_folders.has((folder.device, folder.inode))
+}
+
+fn Scanner.file_id(edit self, metadata: Metadata) -> FileId {
+  stamp = Stamp.of(metadata)
+  id = @file_ids.get_or_insert(stamp, @tree.files.size)
+  if id == @tree.files.size { @tree.files.push(File { stamp, names: [] }) }
+  id
+}
+
+fn Scanner.add(edit self, parent: EntryId, listed: Listed) -> EntryId {
+  kind: Kind = match listed.found {
+    :folder(stamp) => :folder(stamp)
+    :file(metadata) => :file(@file_id(metadata))
+    :link(target) => :link(target)
+    :other | :failed(_) => :other
+  }
+
+  id = @tree.add(parent, listed.name, kind)
+  if listed.found is :failed(problem) { @tree.flag(id, problem) }
+  id
+}
+
+// A folder whose listing is being worked through. `rest` is in reverse order.
+type Visit { folder: EntryId, rest: List<Listed> }
+
+fn Scanner.enter(edit self, top: io.Folder, folder: EntryId, stamp: Stamp) -> Visit {
+  @seen_folders.add((stamp.device, stamp.inode))
+  var rest = with_folder(top, @tree.path_below_top(folder), list) catch e {
+    @tree.flag(folder, Problem.of(e.reason))
+    []
+  }
+
+  rest.reverse()
+  Visit { folder, rest }
+}
+
+// This keeps its own stack, and one open folder, so that a tree can have any depth.
+fn Scanner.walk(edit self, top: io.Folder, top_id: EntryId, top_stamp: Stamp) {
+  var visits: List<Visit> = [@enter(top, top_id, top_stamp)]
+  while edit visits.last() is some(visit) {
+    listed = visit.rest.pop() else {
+      @tree.close(visit.folder)
+      _ = visits.pop()
+      continue
+    }
+
+    id = @add(visit.folder, listed)
+    :folder(stamp) = listed.found else continue
+    if stamp.device != top_stamp.device {
+      @tree.flag(id, :other_file_system)
+    } else if @has_seen(stamp) {
+      @tree.flag(id, :scanned_already)
+    } else {
+      visits.push(@enter(top, id, stamp))
+    }
+  }
+}
+
+// Puts each folder after those that hold it, so that it's scanned as a part of them.
+fn outermost_first(paths: [Path]) -> List<Path> {
+  real_paths = paths.map(path => "{io.real_path(path).trim_suffix("/")}/")
+  var order = List.filled_by(paths.size, index => index)
+  order.sort_by(index => real_paths.count(outer => {
+    real_paths[index] != outer and real_paths[index].starts_with(outer)
+  }))
+
+  order.map(index => paths[index])
+}
+
+// Fails only if one of `paths` can't be opened. A problem below them is recorded in the tree.
+pub fn scan(paths: [Path]) -> Drive {
+  var scanner = Scanner {}, tops = Map<EntryId, io.Folder>()
+  for path in outermost_first(paths) {
+    top = io.Folder.open_to_read(path)
+    stamp = Stamp.of(file_details.metadata_of(top))
+    if scanner.has_seen(stamp) { continue }
+
+    id = scanner.tree.add(none, path.display(), :folder(stamp))
+    scanner.walk(top, id, stamp)
+    tops[id] = top
+  }
+
+  Drive { tree: take scanner.tree, tops }
+}

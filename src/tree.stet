@@ -1,0 +1,96 @@
+// What a scan found, as plain data.
+import system { FileTime, FsError }
+import unix { Metadata }
+
+// A position in `Tree.entries`. A folder is followed at once by all that's below it.
+pub type EntryId = Size
+
+// A position in `Tree.files`.
+pub type FileId = Size
+
+// Identifies one version of one file or folder. No program can set `changed` back, so a stamp also
+// shows an edit that restored the modification time.
+pub data Stamp { device: Int, inode: Int, size: Int, modified: FileTime, changed: FileTime }
+
+pub fn Stamp.of(metadata: Metadata) -> Stamp {
+  Stamp {
+    device: metadata.device,
+    inode: metadata.inode,
+    size: metadata.size,
+    modified: metadata.modified,
+    changed: metadata.changed,
+  }
+}
+
+// Why an entry's contents aren't known.
+pub type Problem = unreadable(FsError) | changed | other_file_system | scanned_already
+
+// An entry that was listed, and then is gone or of another kind, has changed.
+pub fn Problem.of(reason: FsError) -> Problem {
+  match reason {
+    :missing | :changed | :link | :not_folder | :is_folder | :not_file => :changed
+    else => :unreadable(reason)
+  }
+}
+
+// `other` is a pipe, a socket, a device, or an entry that couldn't be examined.
+pub type Kind = folder(Stamp) | file(FileId) | link(target: List<u8>) | other
+
+pub data Entry {
+  name: Text,  // for a top folder, its path as the user gave it
+  parent: EntryId?,
+  top: EntryId,  // the folder from the command line that it was found in
+  depth: Size,
+  end: EntryId,  // the first entry that's neither this one nor below it
+  kind: Kind,
+  problem: Problem?,
+}
+
+// One file on the disk, however many names it has.
+pub data File {
+  stamp: Stamp,
+  names: List<EntryId>,  // in ascending order
+}
+
+pub data Tree { entries: List<Entry> = [], files: List<File> = [] }
+
+// Adds an entry. If it's a folder, add all that's below it next, and then `close` it.
+pub fn Tree.add(edit self, parent: EntryId?, take name: Text, take kind: Kind) -> EntryId {
+  id = @entries.size
+  (top, depth) = if parent is some(above) {
+    (@entries[above].top, @entries[above].depth + 1)
+  } else {
+    (id, 0)
+  }
+
+  if kind is :file(file) { @files[file].names.push(id) }
+  @entries.push(Entry { name, parent, top, depth, end: id + 1, kind, problem: none })
+  id
+}
+
+pub fn Tree.close(edit self, folder: EntryId) { @entries[folder].end = @entries.size }
+
+// Records the entry's problem, unless it has one already.
+pub fn Tree.flag(edit self, id: EntryId, problem: Problem) {
+  edit entry = @entries[id]
+  entry.problem = entry.problem else problem
+}
+
+// Returns the entry's path from its top folder, which is "" for that folder itself.
+pub fn Tree.path_below_top(self, id: EntryId) -> Text {
+  var names = List<Str>(), at = id
+  while @entries[at].parent is some(parent) {
+    names.push(@entries[at].name)
+    at = parent
+  }
+
+  names.reverse()
+  names.join("/")
+}
+
+// Returns the path by which the user knows the entry.
+pub fn Tree.path(self, id: EntryId) -> Text {
+  top = @entries[@entries[id].top].name
+  if @entries[id].parent is none { return top }
+  "{top.trim_suffix("/")}/{@path_below_top(id)}"
+}

@@ -1,0 +1,37 @@
+#!/bin/bash
+# Runs the built program on a real disk, with the entries that a fake one doesn't have.
+set -euo pipefail
+
+# Runs the program, and compares its exit code with $1 and its report with standard input.
+expect_report() {
+  local expected_code=$1 code=0
+  shift
+  "$PROGRAM" "$@" > out 2> err < /dev/null || code=$?
+  diff - out
+  [ "$code" = "$expected_code" ] || { echo "$*: exit code $code: $(cat err)"; exit 1; }
+}
+
+# A pipe isn't opened, a link that loops isn't followed, and a name needn't be UTF-8.
+mkdir odd
+mkfifo odd/pipe
+ln -s . odd/loop
+echo one > odd/$'\xff\n'
+expect_report 0 odd <<'END'
+Scanned 1 file in 1 folder.
+END
+
+# These paths are longer than the system lets one call take.
+mkdir deep
+(
+  cd deep
+  name=$(printf 'n%.0s' {1..200})
+  for _ in {1..30}; do mkdir "$name"; cd "$name"; done
+  echo one > file
+)
+expect_report 0 deep <<'END'
+Scanned 1 file in 31 folders.
+END
+
+code=0
+"$PROGRAM" odd > /dev/full 2> err || code=$?
+[ "$code" = 3 ]
