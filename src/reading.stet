@@ -1,0 +1,83 @@
+// Reads the files that a scan found. An answer counts only if the file was the scanned version both
+// before and after the read.
+import file_details
+import io
+import xxh
+import ./scan { Drive }
+import ./tree { FileId, Problem, Stamp }
+
+const sample_bytes = 4096
+const chunk_bytes = 128 * 1024
+
+// A file that couldn't be read, or has changed.
+pub data Trouble { file: FileId, problem: Problem }
+
+fn Trouble.of(file: FileId, error: io.Error) -> Trouble {
+  Trouble { file, problem: Problem.of(error.reason) }
+}
+
+pub type Source { file: FileId, stamp: Stamp, handle: io.File }
+
+pub fn Source.open(drive: Drive, file: FileId) -> Source {
+  name = drive.tree.files[file].names[0]
+  handle = drive.top_of(name).open(drive.tree.path_below_top(name)) catch e {
+    fail Trouble.of(file, e)
+  }
+
+  source = Source { file, stamp: drive.tree.files[file].stamp, handle }
+  source.check_unchanged()
+  source
+}
+
+fn Source.check_unchanged(self) {
+  metadata = file_details.metadata_of(@handle) catch e { fail Trouble.of(@file, e) }
+  if Stamp.of(metadata) != @stamp { fail Trouble { file: @file, problem: :changed } }
+}
+
+// Returns the number of bytes read, which is less than the buffer's size only at the file's end.
+fn Source.read_at(self, at: Int, edit buffer: [u8]) -> Int {
+  @handle.read_at(at, edit buffer) catch e { fail Trouble.of(@file, e) }
+}
+
+// Hashes the file's start, middle and end. A hash can only show that two files differ.
+pub fn Source.sample(self) -> u64 {
+  var hash = xxh.Xxh64.new(), buffer = [u8(0); sample_bytes]
+  last = @stamp.size - sample_bytes
+  places: List<Int> = if last > 0 { [0, last / 2, last] } else { [0] }
+  for at in places {
+    count = @read_at(at, edit buffer)
+    hash.add(buffer[..count])
+  }
+
+  @check_unchanged()
+  hash.digest()
+}
+
+// Hashes the whole file.
+pub fn Source.digest(self) -> u64 {
+  var hash = xxh.Xxh64.new()
+  @handle.read_with(piece => hash.add(piece)) catch e { fail Trouble.of(@file, e) }
+  @check_unchanged()
+  hash.digest()
+}
+
+// Reads both files to their ends, or to their first difference.
+fn compare_bytes(left: Source, right: Source) -> Bool {
+  // The spare byte lets one read find the end of a small file.
+  size = left.stamp.size.clamp(0, chunk_bytes - 1) + 1
+  var left_chunk = List.filled(size, u8(0)), right_chunk = List.filled(size, u8(0)), at = 0
+  loop {
+    left_count = left.read_at(at, edit left_chunk)
+    right_count = right.read_at(at, edit right_chunk)
+    if left_chunk[..left_count] != right_chunk[..right_count] { return false }
+    if left_count < size { return true }
+    at += size
+  }
+}
+
+pub fn Source.has_same_bytes(self, other: Source) -> Bool {
+  is_same = compare_bytes(self, other)
+  @check_unchanged()
+  other.check_unchanged()
+  is_same
+}
