@@ -2,7 +2,7 @@
 import cli
 import io
 import ./report
-import ./scan
+import ./survey
 
 // The exit codes, apart from 0.
 const some_entries_unknown: u8 = 1
@@ -18,15 +18,15 @@ Options is cli.Cli { folders as "FOLDER" }
 
 fn main() -> u8 {
   options = cli.read<Options>("dupfolders") catch e { return cli.report(e) }
-  drive = scan.scan(options.folders.map(folder => folder.path())) catch e {
+  (tree, found) = survey.survey(options.folders.map(folder => folder.path())) catch e {
     return io.report(could_not_start, "dupfolders: {e}")
   }
 
-  for warning in report.warnings(drive.tree) { io.print_error("dupfolders: {warning}") }
-  io.with_stdout(add => add(report.summary(drive.tree))) catch e {
+  for warning in report.warnings(tree) { io.print_error("dupfolders: {warning}") }
+  io.with_stdout(add => report.write(tree, found, add)) catch e {
     return io.report(output_lost, "dupfolders: the report is incomplete: {e}")
   }
 
-  is_partial = drive.tree.entries.any(entry => entry.problem is some(:unreadable(_) | :changed))
+  is_partial = tree.entries.any(entry => entry.problem is some(:unreadable(_) | :changed))
   if is_partial { some_entries_unknown } else { 0 }
 }

@@ -12,7 +12,7 @@ test "a folder that's named twice, or inside another, is scanned once" with scen
   with_files([("d/a/x", "1"), ("d/y", "22")], () => {
     on_host(() => file_details.make_symlink("d", "alias"))
     expect run_command(each("d", "d d/", "d/a d", "d d/a", "d alias"))
-      == CommandResult { stdout: "Scanned 2 files in 2 folders.\n" }
+      == CommandResult { stdout: "Scanned 2 files in 2 folders: no duplicates.\n" }
   })
 }
 
@@ -23,7 +23,8 @@ test "links aren't followed, and two names are one file" with scenarios {
       file_details.make_hard_link("d/x", "d/z")
     })
 
-    expect run_command("d") == CommandResult { stdout: "Scanned 1 file in 1 folder.\n" }
+    expect run_command("d")
+      == CommandResult { stdout: "Scanned 1 file in 1 folder: no duplicates.\n" }
   })
 }
 
@@ -31,7 +32,8 @@ test "another file system is scanned only if it's named" with scenarios {
   with_files([("d/x", "1"), ("d/mount/y", "22")], () => {
     main_host().edit_disk(disk => disk.mount("d/mount"))
     stderr = "dupfolders: d/mount: another file system, which is scanned only if you name it\n"
-    expect run_command("d") == CommandResult { stdout: "Scanned 1 file in 2 folders.\n", stderr }
+    expect run_command("d")
+      == CommandResult { stdout: "Scanned 1 file in 2 folders: no duplicates.\n", stderr }
     expect run_command("d d/mount").stdout.starts_with("Scanned 2 files")
   })
 }
@@ -41,7 +43,7 @@ test "a folder that can't be read is named, and the scan goes on" with scenarios
     on_host(() => file_details.chmod("d/a", 0))
     expect run_command("d") == CommandResult {
       exit_code: 1,
-      stdout: "Scanned 1 file in 2 folders.\n",
+      stdout: "Scanned 1 file in 2 folders: no duplicates.\n",
       stderr: "dupfolders: d/a: can't be read: access is denied\n",
     }
   })
@@ -60,5 +62,65 @@ test "a reader that goes away ends the tool with 141" with scenarios {
     process = start_command("d")
     process.close_output()
     expect process.wait_for_exit(1m) == 141
+  })
+}
+
+test "repeated files are listed, the largest waste first" with scenarios {
+  files: List<(Str, [u8])> = [
+    ("d/a", "four"),
+    ("d/b", "four"),
+    ("d/c", "five"),
+    ("d/x", "abc"),
+    ("d/y", "abc"),
+    ("d/z z", "abc"),
+  ]
+
+  with_files(files, () => {
+    expect run_command("d") == CommandResult {
+      stdout: """
+        6 B wasted: identical files
+          keep   d/x
+          extra  d/y
+          extra  'd/z z'
+
+        4 B wasted: identical files
+          keep   d/a
+          extra  d/b
+
+        Scanned 6 files in 1 folder: 10 B wasted in 2 findings.
+
+        """,
+    }
+  })
+}
+
+test "a copy with two names wastes its space once" with scenarios {
+  with_files([("d/a", "four"), ("d/c", "four")], () => {
+    on_host(() => {
+      file_details.make_hard_link("d/a", "d/b")
+      file_details.make_hard_link("d/c", "d/e")
+    })
+
+    expect run_command("d") == CommandResult {
+      stdout: """
+        4 B wasted: identical files
+          keep   d/a
+          extra  d/c
+          extra  d/e
+          (hard links: a file's space is freed only with its last name)
+
+        Scanned 2 files in 1 folder: 4 B wasted in 1 finding.
+
+        """,
+    }
+  })
+}
+
+test "a file with a name outside the scan is kept, and is never waste" with scenarios {
+  with_files([("d/a", "four"), ("d/b", "four")], () => {
+    on_host(() => file_details.make_hard_link("d/b", "outside"))
+    expect run_command("d").stdout.starts_with("4 B wasted: identical files\n  keep   d/b\n")
+    on_host(() => file_details.make_hard_link("d/a", "also-outside"))
+    expect run_command("d").stdout.starts_with("0 B wasted")
   })
 }

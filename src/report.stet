@@ -1,6 +1,9 @@
 // The words that the user reads.
+import io
+import printf
 import shlex
 import system
+import ./findings { Finding }
 import ./tree { Problem, Tree }
 
 // Quotes a path so that a shell reads it back, and no name can fake a line or steer the terminal.
@@ -35,9 +38,31 @@ pub fn warnings(tree: Tree) -> List<Text> {
   lines
 }
 
-pub fn summary(tree: Tree) -> Text {
+fn size_text(bytes: Int) -> Text { printf.format_size(bytes, :binary) }
+
+fn finding_text(tree: Tree, finding: Finding) -> Text {
+  var text = "{size_text(finding.waste)} wasted: identical files\n"
+  text.add("  keep   {quoted(tree.path(finding.kept))}\n")
+  for extra in finding.extras { text.add("  extra  {quoted(tree.path(extra))}\n") }
+  if finding.has_hard_links {
+    text.add("  (hard links: a file's space is freed only with its last name)\n")
+  }
+
+  text + "\n"
+}
+
+fn summary(tree: Tree, findings: [Finding]) -> Text {
   folders = tree.entries.count(entry => entry.kind is :folder(_))
-  "Scanned {tree.files.size.with_noun("file")} in {folders.with_noun("folder")}.\n"
+  scanned = "Scanned {tree.files.size.with_noun("file")} in {folders.with_noun("folder")}"
+  if findings.is_empty() { return "{scanned}: no duplicates.\n" }
+
+  waste = findings.sum(finding => finding.waste)
+  "{scanned}: {size_text(waste)} wasted in {findings.size.with_noun("finding")}.\n"
+}
+
+pub fn write(tree: Tree, findings: [Finding], add: fn([u8]) fails io.Error) {
+  for finding in findings { add(finding_text(tree, finding)) }
+  add(summary(tree, findings))
 }
 
 test quoted {

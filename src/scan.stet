@@ -52,9 +52,8 @@ fn Scanner.has_seen(self, folder: Stamp) -> Bool {
 }
 
 fn Scanner.file_id(edit self, metadata: Metadata) -> FileId {
-  stamp = Stamp.of(metadata)
-  id = @file_ids.get_or_insert(stamp, @tree.files.size)
-  if id == @tree.files.size { @tree.files.push(File { stamp, names: [] }) }
+  id = @file_ids.get_or_insert(Stamp.of(metadata), @tree.files.size)
+  if id == @tree.files.size { @tree.files.push(File.of(metadata)) }
   id
 }
 

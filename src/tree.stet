@@ -2,6 +2,8 @@
 import system { FileTime, FsError }
 import unix { Metadata }
 
+const block_bytes = 512  // the unit of `Metadata.blocks`
+
 // A position in `Tree.entries`. A folder is followed at once by all that's below it.
 pub type EntryId = Size
 
@@ -49,8 +51,21 @@ pub data Entry {
 // One file on the disk, however many names it has.
 pub data File {
   stamp: Stamp,
-  names: List<EntryId>,  // in ascending order
+  space: Int,            // its size, or the bytes that it takes on the disk if those are fewer
+  links: Size,           // how many names the system says that it has
+  names: List<EntryId>,  // those that the scan found, in ascending order
 }
+
+pub fn File.of(metadata: Metadata) -> File {
+  is_sparse = metadata.blocks <= metadata.size / block_bytes
+  space = if is_sparse { metadata.blocks * block_bytes } else { metadata.size }
+  File { stamp: Stamp.of(metadata), space, links: metadata.links, names: [] }
+}
+
+// The scan can find more names than the system counts, as when a file is mounted on another.
+pub fn File.name_count(self) -> Size { max(@links, @names.size) }
+
+pub fn File.is_linked_outside(self) -> Bool { @links > @names.size }
 
 pub data Tree { entries: List<Entry> = [], files: List<File> = [] }
 
@@ -74,6 +89,15 @@ pub fn Tree.close(edit self, folder: EntryId) { @entries[folder].end = @entries.
 pub fn Tree.flag(edit self, id: EntryId, problem: Problem) {
   edit entry = @entries[id]
   entry.problem = entry.problem else problem
+}
+
+pub fn Tree.flag_file(edit self, file: FileId, problem: Problem) {
+  for name in copy @files[file].names { @flag(name, problem) }
+}
+
+// Returns the file that this entry names, unless it's empty or isn't a regular file.
+pub fn Tree.file_with_bytes(self, id: EntryId) -> FileId? {
+  if @entries[id].kind is :file(file) and @files[file].stamp.size > 0 { file } else { none }
 }
 
 // Returns the entry's path from its top folder, which is "" for that folder itself.

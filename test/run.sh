@@ -17,7 +17,7 @@ mkfifo odd/pipe
 ln -s . odd/loop
 echo one > odd/$'\xff\n'
 expect_report 0 odd <<'END'
-Scanned 1 file in 1 folder.
+Scanned 1 file in 1 folder: no duplicates.
 END
 
 # These paths are longer than the system lets one call take.
@@ -29,7 +29,18 @@ mkdir deep
   echo one > file
 )
 expect_report 0 deep <<'END'
-Scanned 1 file in 31 folders.
+Scanned 1 file in 31 folders: no duplicates.
+END
+
+# A hole takes no space.
+mkdir sparse
+truncate -s 64M sparse/a sparse/b
+expect_report 0 sparse <<'END'
+0 B wasted: identical files
+  keep   sparse/a
+  extra  sparse/b
+
+Scanned 2 files in 1 folder: 0 B wasted in 1 finding.
 END
 
 code=0
