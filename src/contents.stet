@@ -10,6 +10,7 @@ type Content = bytes(like: FileId) | empty_file(name: Text) | link(target: List<
 pub data Contents {
   of_entry: List<ContentId?> = [],   // none for a folder, and for what couldn't be compared
   copies: List<List<EntryId>> = [],  // for each content, its entries in ascending order
+  is_duplicated: List<Bool> = [],    // for each content, whether separate files have those bytes
 }
 
 // Each of `groups` lists files that have the same bytes.
@@ -37,5 +38,17 @@ pub fn Contents.of(tree: Tree, groups: [List<FileId>]) -> Contents {
     }
   }
 
+  contents.is_duplicated = contents.copies.map(copies => {
+    copies.any(id => tree.file_with_bytes(id) != tree.file_with_bytes(copies[0]))
+  })
+
   contents
+}
+
+// Returns each content that's in the folder, at any depth, once.
+pub fn Contents.below(self, tree: Tree, folder: EntryId) -> List<ContentId> {
+  var held = @of_entry[folder..tree.entries[folder].end].filter_map(content => content)
+  held.sort()
+  held.dedup()
+  held
 }

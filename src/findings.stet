@@ -1,49 +1,103 @@
-// Decides which entries are extra, and which are kept in their place.
+// Decides which entries are extra, and which are kept in their place. Folders are settled from the
+// top down, and what's extra takes no part in any later finding.
 import ./contents { Contents }
+import ./folders { Twins }
 import ./ledger { Ledger }
 import ./tree { EntryId, Tree }
 
+// How each extra entry relates to the kept one.
+pub table Relation | is_of_files: Bool {
+  same_folder      | false
+  same_file        | true
+}
+
 pub data Finding {
+  relation: Relation,
   kept: EntryId,
   extras: List<EntryId>,
   waste: Int,            // in bytes
   has_hard_links: Bool,  // some extra file has another name
 }
 
-type Planner { tree: read Tree, contents: read Contents, ledger: Ledger, findings: List<Finding> }
+// What the findings so far say of an entry, or of a folder above it.
+type Role = undecided | kept | extra
 
-// Returns the entry that's best to keep. Removing a file that has a name outside the scan would
-// free nothing, so that comes first.
+type Planner {
+  tree: read Tree,
+  contents: read Contents,
+  roles: List<Role>,
+  ledger: Ledger,
+  findings: List<Finding> = [],
+}
+
+fn Planner.remains(self, id: EntryId) -> Bool { @roles[id] is not :extra }
+
+// Returns the entry that's best to keep. It's one in a folder that's already kept, if possible, and
+// then one whose removal would free the least, because its files have names outside the scan.
 fn Planner.best_to_keep(self, entries: [EntryId]) -> EntryId {
   entries.min_by(id => {
-    entry = @tree.entries[id]
-    is_linked_outside = entry.kind is :file(file) and @tree.files[file].is_linked_outside()
-    (not is_linked_outside, entry.top, entry.depth, id)
+    linked_space = @tree.files_at(id).sum(file => {
+      if @tree.files[file].is_linked_outside() { @tree.files[file].space } else { 0 }
+    })
+
+    (@roles[id] is not :kept, -linked_space, @tree.entries[id].top, @tree.entries[id].depth, id)
   }) else panic("a set of copies isn't empty")
 }
 
-fn Planner.record(edit self, kept: EntryId, take extras: List<EntryId>) {
+// Returns false if the entry only has other names for the files that remain in `kept`.
+fn Planner.is_separate_from(self, id: EntryId, kept: EntryId) -> Bool {
+  @tree.files_at(id).any(file => {
+    names_in_kept = @tree.within(kept, @tree.files[file].names)
+    @tree.files[file].stamp.size > 0
+      and not names_in_kept.any(name => @remains(name) and not @tree.holds(id, name))
+  })
+}
+
+fn Planner.record(edit self, relation: Relation, kept: EntryId, take extras: List<EntryId>) {
+  if @roles[kept] is :undecided {
+    for edit role in @roles[kept..@tree.entries[kept].end] {
+      if role is :undecided { role = :kept }
+    }
+  }
+
   freed_before = @ledger.freed
   var has_hard_links = false
   for extra in extras {
-    :file(file) = @tree.entries[extra].kind else continue
-    @ledger.remove_name(file)
-    if @tree.files[file].name_count() > 1 { has_hard_links = true }
+    @roles[extra..@tree.entries[extra].end].fill(:extra)
+    for file in @tree.files_at(extra) {
+      @ledger.remove_name(file)
+      if @tree.files[file].name_count() > 1 { has_hard_links = true }
+    }
   }
 
-  @findings.push(Finding { kept, extras, waste: @ledger.freed - freed_before, has_hard_links })
+  waste = @ledger.freed - freed_before
+  @findings.push(Finding { relation, kept, extras, waste, has_hard_links })
 }
 
-fn Planner.settle_files(edit self, copies: [EntryId]) {
+// Keeps one of these identical entries, and calls the others extra.
+fn Planner.keep_one(edit self, relation: Relation, copies: [EntryId]) {
+  if copies.size < 2 { return }
   kept = @best_to_keep(copies)
-  file = @tree.file_with_bytes(kept) else return
-  extras = copies.filter(id => @tree.file_with_bytes(id) != file)
-  if not extras.is_empty() { @record(kept, extras) }
+  extras = copies.filter(id => id != kept and @is_separate_from(id, kept))
+  if not extras.is_empty() { @record(relation, kept, extras) }
+}
+
+fn Planner.settle_folders(edit self, twins: Twins) {
+  @keep_one(:same_folder, twins.folders.filter(id => @remains(id)))
 }
 
 // Returns the findings in the report's order.
 pub fn find(tree: Tree, contents: Contents) -> List<Finding> {
-  var planner = Planner { tree, contents, ledger: Ledger.new(tree.files), findings: [] }
-  for copies in contents.copies { planner.settle_files(copies) }
-  planner.findings.sorted_by(finding => (-finding.waste, finding.extras[0]))
+  roles = List.filled(tree.entries.size, Role.undecided)
+  var planner = Planner { tree, contents, roles, ledger: Ledger.new(tree.files) }
+  for twins in folders.candidates(tree, contents) { planner.settle_folders(twins) }
+  for content, copies in contents.copies {
+    if contents.is_duplicated[content] {
+      planner.keep_one(:same_file, copies.filter(id => planner.remains(id)))
+    }
+  }
+
+  planner.findings.sorted_by(finding => {
+    (finding.relation.is_of_files, -finding.waste, finding.extras[0])
+  })
 }

@@ -124,3 +124,31 @@ test "a file with a name outside the scan is kept, and is never waste" with scen
     expect run_command("d").stdout.starts_with("0 B wasted")
   })
 }
+
+test "identical folders come before a larger file, and what's in them isn't listed" with scenarios {
+  files: List<(Str, [u8])> = [
+    ("d/a/x", "1"),
+    ("d/a/s/y", "22"),
+    ("d/b/x", "1"),
+    ("d/b/s/y", "22"),
+    ("d/large", "1234567"),
+    ("d/large2", "1234567"),
+  ]
+
+  with_files(files, () => {
+    expect run_command("d") == CommandResult {
+      stdout: """
+        3 B wasted: identical folders (2 files each)
+          keep   d/a
+          extra  d/b
+
+        7 B wasted: identical files
+          keep   d/large
+          extra  d/large2
+
+        Scanned 6 files in 5 folders: 10 B wasted in 2 findings.
+
+        """,
+    }
+  })
+}

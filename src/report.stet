@@ -40,8 +40,16 @@ pub fn warnings(tree: Tree) -> List<Text> {
 
 fn size_text(bytes: Int) -> Text { printf.format_size(bytes, :binary) }
 
+fn heading(tree: Tree, finding: Finding) -> Text {
+  files = tree.files_at(finding.extras[0]).size.with_noun("file")
+  match finding.relation {
+    :same_folder => "identical folders ({files} each)"
+    :same_file => "identical files"
+  }
+}
+
 fn finding_text(tree: Tree, finding: Finding) -> Text {
-  var text = "{size_text(finding.waste)} wasted: identical files\n"
+  var text = "{size_text(finding.waste)} wasted: {heading(tree, finding)}\n"
   text.add("  keep   {quoted(tree.path(finding.kept))}\n")
   for extra in finding.extras { text.add("  extra  {quoted(tree.path(extra))}\n") }
   if finding.has_hard_links {

@@ -100,6 +100,33 @@ pub fn Tree.file_with_bytes(self, id: EntryId) -> FileId? {
   if @entries[id].kind is :file(file) and @files[file].stamp.size > 0 { file } else { none }
 }
 
+// Returns true if `id` is `folder`, or is below it.
+pub fn Tree.holds(self, folder: EntryId, id: EntryId) -> Bool {
+  folder <= id < @entries[folder].end
+}
+
+pub fn Tree.children(self, folder: EntryId) -> List<EntryId> {
+  var children = List<EntryId>(), child = folder + 1
+  while child < @entries[folder].end {
+    children.push(child)
+    child = @entries[child].end
+  }
+
+  children
+}
+
+// Returns the file of each name that's at or below this entry.
+pub fn Tree.files_at(self, id: EntryId) -> List<FileId> {
+  @entries[id..@entries[id].end].filter_map(entry => {
+    if entry.kind is :file(file) { some(file) } else { none }
+  })
+}
+
+// Returns those of `ids`, which have to be in ascending order, that are at or below `folder`.
+pub fn Tree.within(self, folder: EntryId, ids: [EntryId]) -> [EntryId] {
+  ids[ids.partition_point(id => id < folder)..ids.partition_point(id => id < @entries[folder].end)]
+}
+
 // Returns the entry's path from its top folder, which is "" for that folder itself.
 pub fn Tree.path_below_top(self, id: EntryId) -> Text {
   var names = List<Str>(), at = id

@@ -21,15 +21,19 @@ Scanned 1 file in 1 folder: no duplicates.
 END
 
 # These paths are longer than the system lets one call take.
-mkdir deep
-(
-  cd deep
-  name=$(printf 'n%.0s' {1..200})
-  for _ in {1..30}; do mkdir "$name"; cd "$name"; done
-  echo one > file
-)
-expect_report 0 deep <<'END'
-Scanned 1 file in 31 folders: no duplicates.
+name=$(printf 'n%.0s' {1..200})
+for top in deep deep2; do
+  (
+    for folder in "$top" $(yes "$name" | head -30); do mkdir "$folder"; cd "$folder"; done
+    echo one > file
+  )
+done
+expect_report 0 deep deep2 <<'END'
+4 B wasted: identical folders (1 file each)
+  keep   deep
+  extra  deep2
+
+Scanned 2 files in 62 folders: 4 B wasted in 1 finding.
 END
 
 # A hole takes no space.
