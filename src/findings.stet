@@ -1,5 +1,6 @@
 // Decides which entries are extra, and which are kept in their place. Folders are settled from the
 // top down, and what's extra takes no part in any later finding.
+import ./containers { Containers }
 import ./contents { Contents }
 import ./folders { Twins }
 import ./ledger { Ledger }
@@ -8,6 +9,7 @@ import ./tree { EntryId, Tree }
 // How each extra entry relates to the kept one.
 pub table Relation | is_of_files: Bool {
   same_folder      | false
+  contained        | false
   same_file        | true
 }
 
@@ -20,7 +22,7 @@ pub data Finding {
 }
 
 // What the findings so far say of an entry, or of a folder above it.
-type Role = undecided | kept | extra
+type Role = undecided | kept | extra(finding: Size)
 
 type Planner {
   tree: read Tree,
@@ -30,7 +32,7 @@ type Planner {
   findings: List<Finding> = [],
 }
 
-fn Planner.remains(self, id: EntryId) -> Bool { @roles[id] is not :extra }
+fn Planner.remains(self, id: EntryId) -> Bool { @roles[id] is not :extra(_) }
 
 // Returns the entry that's best to keep. It's one in a folder that's already kept, if possible, and
 // then one whose removal would free the least, because its files have names outside the scan.
@@ -63,7 +65,7 @@ fn Planner.record(edit self, relation: Relation, kept: EntryId, take extras: Lis
   freed_before = @ledger.freed
   var has_hard_links = false
   for extra in extras {
-    @roles[extra..@tree.entries[extra].end].fill(:extra)
+    @roles[extra..@tree.entries[extra].end].fill(:extra(@findings.size))
     for file in @tree.files_at(extra) {
       @ledger.remove_name(file)
       if @tree.files[file].name_count() > 1 { has_hard_links = true }
@@ -82,15 +84,37 @@ fn Planner.keep_one(edit self, relation: Relation, copies: [EntryId]) {
   if not extras.is_empty() { @record(relation, kept, extras) }
 }
 
-fn Planner.settle_folders(edit self, twins: Twins) {
-  @keep_one(:same_folder, twins.folders.filter(id => @remains(id)))
+fn Planner.settle_folders(edit self, containers: Containers, all_twins: Twins) {
+  twins = Twins { ..all_twins, folders: all_twins.folders.filter(id => @remains(id)) }
+  if twins.folders.is_empty() { return }
+
+  container = containers.find(
+    twins,
+    id => @remains(id),
+    folder => twins.folders.any(id => @is_separate_from(id, folder)),
+  ) else return @keep_one(:same_folder, twins.folders)
+
+  @record(:contained, container, twins.folders.filter(id => @is_separate_from(id, container)))
+}
+
+// A container with no more than its extra's contents can be found extra later. The folder that's
+// kept in its place has all the same contents, so the earlier finding names that one instead.
+fn Planner.replace_extra_containers(edit self) {
+  for index in reverse 0..@findings.size {
+    if @roles[@findings[index].kept] is :extra(later) {
+      @findings[index].kept = @findings[later].kept
+    }
+  }
 }
 
 // Returns the findings in the report's order.
 pub fn find(tree: Tree, contents: Contents) -> List<Finding> {
   roles = List.filled(tree.entries.size, Role.undecided)
   var planner = Planner { tree, contents, roles, ledger: Ledger.new(tree.files) }
-  for twins in folders.candidates(tree, contents) { planner.settle_folders(twins) }
+  containers = Containers.new(tree, contents)
+  for twins in folders.candidates(tree, contents) { planner.settle_folders(containers, twins) }
+  planner.replace_extra_containers()
+
   for content, copies in contents.copies {
     if contents.is_duplicated[content] {
       planner.keep_one(:same_file, copies.filter(id => planner.remains(id)))

@@ -31,6 +31,12 @@ fn shape_of(tree: Tree, contents: Contents, shape_ids: [ShapeId?], folder: Entry
 // One or more identical folders, in ascending order, and the distinct contents of each.
 pub data Twins { folders: List<EntryId>, contents: List<ContentId> }
 
+// Returns true if the entry is in one of the twins. No twin is inside another.
+pub fn Twins.holds(self, tree: Tree, id: EntryId) -> Bool {
+  before = @folders.partition_point(folder => folder <= id)
+  before > 0 and tree.holds(@folders[before - 1], id)
+}
+
 // Returns the sets of folders that might be redundant. A folder comes before those below it, and
 // before those that have only a part of its contents.
 pub fn candidates(tree: Tree, contents: Contents) -> List<Twins> {

@@ -152,3 +152,38 @@ test "identical folders come before a larger file, and what's in them isn't list
     }
   })
 }
+
+test "contained folders are listed with the identical ones, by their waste" with scenarios {
+  files: List<(Str, [u8])> = [
+    ("d/all/x", "1"),
+    ("d/all/y", "333"),
+    ("d/all/z", "55555"),
+    ("d/a/x", "1"),
+    ("d/b/x", "1"),
+    ("d/c/renamed", "55555"),
+    ("d/e/w", "4444"),
+    ("d/f/w", "4444"),
+  ]
+
+  with_files(files, () => {
+    expect run_command("d") == CommandResult {
+      stdout: """
+        5 B wasted: a folder whose contents all exist in another (1 file)
+          keep   d/all
+          extra  d/c
+
+        4 B wasted: identical folders (1 file each)
+          keep   d/e
+          extra  d/f
+
+        2 B wasted: identical folders whose contents all exist in another (1 file each)
+          keep   d/all
+          extra  d/a
+          extra  d/b
+
+        Scanned 8 files in 7 folders: 11 B wasted in 3 findings.
+
+        """,
+    }
+  })
+}

@@ -44,6 +44,9 @@ fn heading(tree: Tree, finding: Finding) -> Text {
   files = tree.files_at(finding.extras[0]).size.with_noun("file")
   match finding.relation {
     :same_folder => "identical folders ({files} each)"
+    :contained if finding.extras.size == 1 =>
+      "a folder whose contents all exist in another ({files})"
+    :contained => "identical folders whose contents all exist in another ({files} each)"
     :same_file => "identical files"
   }
 }

@@ -17,7 +17,12 @@ fn found() -> List<Text> {
   (tree, all) = survey(["d"])
   all.map(finding => {
     extras = finding.extras.map(id => tree.path_below_top(id)).join(" ")
-    sign = if finding.relation is :same_folder { "==" } else { "=" }
+    sign = match finding.relation {
+      :same_folder => "=="
+      :contained => "has"
+      :same_file => "="
+    }
+
     "{finding.waste}: {tree.path_below_top(finding.kept)} {sign} {extras}"
   })
 }
@@ -28,8 +33,8 @@ test "identical folders are one finding, and the one nearest the top is kept" {
 }
 
 test "a match from a pair to the outside is listed by its kept name" {
-  write("a/s/x=1 a/y=22 b/s/x=1 b/y=22 s/x=1 z=22")
-  expect found() == ["3: a == b", "1: a/s == s", "2: a/y = z"]
+  write("a/s/x=1 a/y=22 a/w=333 b/s/x=1 b/y=22 b/w=333 s/x=1 z=22")
+  expect found() == ["6: a == b", "1: a/s == s", "2: a/y = z"]
 }
 
 test "a repeat within the kept folder is listed once" {
@@ -71,4 +76,68 @@ test "folders with something that can't be compared aren't identical" {
   }
 
   expect found() == ["1: a/x = b/x"]
+}
+
+test "a folder is contained whatever its files are called, and wherever they are" {
+  write("all/p/one=1 all/p/q/two=22 all/p/three=333 all/four=4444 some/x=1 some/s/y=22")
+  expect found() == ["3: all/p has some"]
+}
+
+test "one file of its own keeps a folder from being contained" {
+  write("a/x=1 a/y=22 a/own=333 b/x=1 b/y=22 b/own=444")
+  expect found() == ["2: a/y = b/y", "1: a/x = b/x"]
+}
+
+test "of folders that contain each other, one is kept" {
+  write("a/x=1 b/y=1 c/z=1")
+  expect found() == ["1: a has b", "1: a has c"]
+}
+
+test "a container that turns out to be extra is replaced by the one that's kept" {
+  write("a/x=1 b/y=1 b/z=1 c/v=1 c/own=22")
+  expect found() == ["2: c has b", "1: c has a"]
+}
+
+test "identical folders that another contains are one finding" {
+  write("a/x=1 b/x=1 c/x=1 c/own=22")
+  expect found() == ["2: c has a b"]
+}
+
+test "a folder that only wraps a copy is passed over for the copy" {
+  write("old/2019/p/x=1 old/2019/p/y=22 p/x=1 p/y=22")
+  expect found() == ["3: p == old/2019/p"]
+}
+
+test "a folder can repeat the one that it's in" {
+  write("p/x=1 p/s/y=22 p/backup/x=1 p/backup/s/y=22 own=333")
+  expect found() == ["3: p has p/backup"]
+}
+
+test "scattered copies don't make the top a container" {
+  write("a/x=1 a/y=22 b/x=1 b/own=333 c/y=22 c/own=4444")
+  expect found() == ["2: a/y = c/y", "1: a/x = b/x"]
+}
+
+test "a folder isn't contained in itself, or by its own repeats" {
+  write("a/x=1 a/y=1")
+  expect found() == ["1: a/x = a/y"]
+}
+
+test "an empty file needs one of its name, and a link needs one with its target" {
+  write("a/x=1 a/done= b/x=1 b/own=22 b/todo=")
+  expect found() == ["1: a/x = b/x"]
+  write("b/done=")
+  expect found() == ["1: b has a"]
+
+  file_details.make_symlink("x", "d/a/link")
+  file_details.make_symlink("own", "d/b/link")
+  expect found() == ["1: a/x = b/x"]
+  file_details.make_symlink("x", "d/b/another")
+  expect found() == ["1: b has a"]
+}
+
+test "a folder with an unreadable entry can be kept, but is never extra" {
+  write("a/x=1 a/secret/y=22 b/x=1")
+  file_details.chmod("d/a/secret", 0)
+  expect found() == ["1: a has b"]
 }

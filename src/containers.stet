@@ -1,0 +1,72 @@
+// Looks for a folder that has a copy of everything in another, under any names.
+import ./contents { ContentId, Contents }
+import ./folders { Twins }
+import ./tree { EntryId, Tree }
+
+pub type Containers {
+  tree: read Tree,
+  contents: read Contents,
+  duplicates_by_parent: Set<(EntryId, ContentId)>,
+}
+
+pub fn Containers.new(tree: Tree, contents: Contents) -> Containers {
+  var duplicates_by_parent = Set<(EntryId, ContentId)>()
+  for id, entry in tree.entries {
+    content = contents.of_entry[id] else continue
+    if contents.is_duplicated[content] and entry.parent is some(parent) {
+      duplicates_by_parent.add((parent, content))
+    }
+  }
+
+  Containers { tree, contents, duplicates_by_parent }
+}
+
+// Returns true if all that the folder holds is in one subfolder, which makes a clearer finding.
+fn Containers.is_wrapper(self, folder: EntryId) -> Bool {
+  filled = @tree.children(folder).filter(child => {
+    @contents.of_entry[child..@tree.entries[child].end].any(content => content is not none)
+  })
+
+  filled is [only] and @tree.entries[only].kind is :folder(_)
+}
+
+// Returns a folder that has all the twins' contents, among the entries that remain outside them,
+// and that `is_suitable` accepts. It's one apart from the twins if possible. A folder above one of
+// them has to have a copy directly in it, or any scattered copies would make the top a container.
+pub fn Containers.find(
+  self,
+  twins: Twins,
+  remains: fn(EntryId) -> Bool,
+  is_suitable: fn(EntryId) -> Bool,
+) -> EntryId? {
+  if @is_wrapper(twins.folders[0]) { return none }
+
+  // Any container is above a copy of the rarest content. The rarest also rule one out the soonest.
+  needed = twins.contents.sorted_by(content => @contents.copies[content].size)
+  var tried = Set<EntryId>(), above_twins = List<EntryId>()
+  for start in @contents.copies[needed[0]] {
+    if not remains(start) or twins.holds(@tree, start) { continue }
+
+    var at = start
+    while @tree.entries[at].parent is some(folder) and not tried.has(folder) {
+      tried.add(folder)
+      at = folder
+      is_above = not @tree.within(folder, twins.folders).is_empty()
+      if is_above and not needed.any(content => @duplicates_by_parent.has((folder, content))) {
+        continue
+      }
+
+      has_all = needed.all(content => {
+        @tree.within(folder, @contents.copies[content])
+          .any(id => { remains(id) and not twins.holds(@tree, id) })
+      })
+
+      if not has_all { continue }
+      if not is_suitable(folder) { break }
+      if not is_above { return folder }
+      above_twins.push(folder)
+    }
+  }
+
+  above_twins.max_by(folder => @tree.entries[folder].depth)
+}
