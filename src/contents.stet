@@ -45,6 +45,11 @@ pub fn Contents.of(tree: Tree, groups: [List<FileId>]) -> Contents {
   contents
 }
 
+// Returns true if another entry has the same content, even if it's a name for the same file.
+pub fn Contents.is_repeated(self, id: EntryId) -> Bool {
+  @of_entry[id] is some(content) and @copies[content].size > 1
+}
+
 // Returns each content that's in the folder, at any depth, once.
 pub fn Contents.below(self, tree: Tree, folder: EntryId) -> List<ContentId> {
   var held = @of_entry[folder..tree.entries[folder].end].filter_map(content => content)

@@ -16,7 +16,7 @@ fn shape_of(tree: Tree, contents: Contents, shape_ids: [ShapeId?], folder: Entry
   var shape = Shape()
   for child in tree.children(folder) {
     part: Part = if contents.of_entry[child] is some(content) {
-      if contents.copies[content].size == 1 { return none }
+      if not contents.is_repeated(child) { return none }
       :leaf(content)
     } else {
       :folder(try shape_ids[child])

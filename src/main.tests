@@ -1,5 +1,7 @@
 // These tests run the real main on a simulated machine.
 import file_details
+import io
+import sim
 import server/scenarios { CommandResult, main_host, run_command, start_command }
 
 fn with_files(files: [(Str, [u8])], scene: fn()) {
@@ -185,5 +187,43 @@ test "contained folders are listed with the identical ones, by their waste" with
 
         """,
     }
+  })
+}
+
+// Runs the tool on d, and makes the change before each of its file operations in turn.
+fn run_with_change(last_operation: Int, change: concurrent fn()) -> CommandResult {
+  operation = each(1..=last_operation)
+  (result, changed) =
+    sim.pause_at_file_operation(operation, 1m, () => run_command("d"), _ => change())
+  if operation == last_operation { expect changed is none }  // So no operation was left out.
+  result
+}
+
+test "files that trade their contents at any point of a run aren't duplicates" with scenarios {
+  // They differ only where no sample looks.
+  one = "x".repeat(5000) + "1" + "x".repeat(15_000)
+  two = one.replace("1", "2")
+  with_files([("d/a/x", one), ("d/b/x", two)], () => {
+    result = run_with_change(90, () => on_host(() => {
+      io.open_to_write("d/a/x").write_at(0, two)
+      io.open_to_write("d/b/x").write_at(0, one)
+    }))
+
+    expect result.stdout.ends_with("no duplicates.\n")
+    expect result.exit_code == if result.stderr.is_empty() { 0 } else { 1 }
+  })
+}
+
+test "a folder's only copy of a file isn't missed if it moves during a run" with scenarios {
+  files: List<(Str, [u8])> = [
+    ("d/a/x", "1"),
+    ("d/a/own", "22"),
+    ("d/b/first/x", "1"),
+    ("d/b/last/only", "333"),
+  ]
+
+  with_files(files, () => {
+    result = run_with_change(110, () => on_host(() => io.rename("d/b/last/only", "d/b/first/only")))
+    expect result.stdout.contains("Scanned") and not result.stdout.contains("extra  d/b\n")
   })
 }

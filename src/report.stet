@@ -22,7 +22,7 @@ fn quoted(path: Str) -> Text {
 fn describe(problem: Problem) -> Text {
   match problem {
     :unreadable(reason) => "can't be read: {reason}"
-    :changed => "changed during the scan"
+    :changed => "changed during the scan, or is open for writing"
     :other_file_system => "another file system, which is scanned only if you name it"
     :scanned_already => "skipped, as it was scanned under another name"
   }

@@ -14,10 +14,10 @@ pub fn Drive.top_of(self, id: EntryId) -> read io.Folder {
 }
 
 // A name in a folder, and what it was when it was examined.
-pub data Listed { name: Text, found: Found }
+data Listed { name: Text, found: Found }
 pub type Found = folder(Stamp) | file(Metadata) | link(target: List<u8>) | other | failed(Problem)
 
-fn examine(folder: io.Folder, name: Str) -> Found {
+pub fn examine(folder: io.Folder, name: Str) -> Found {
   metadata = file_details.metadata_in(folder, name) else fail folder.error(name, :missing)
   match metadata.kind {
     :folder => :folder(Stamp.of(metadata))
@@ -28,7 +28,7 @@ fn examine(folder: io.Folder, name: Str) -> Found {
 }
 
 // Returns all the folder's names, in order. One that can't be examined is still there.
-pub fn list(folder: io.Folder) -> List<Listed> {
+fn list(folder: io.Folder) -> List<Listed> {
   folder.list_names().map(name => {
     found = examine(folder, name) catch e { Found.failed(Problem.of(e.reason)) }
     Listed { name, found }

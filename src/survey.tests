@@ -1,6 +1,7 @@
 import file_details
 import io
 import system { FakeDisk }
+import tasks
 
 with Fs, Disk, FileInfo, FileControl = FakeDisk.new()
 
@@ -12,9 +13,20 @@ fn write(files: Str) {
   }
 }
 
+fn found() -> List<Text> { outline(survey(["d"])) }
+
+// Like `found`, with a change that comes after all the files were compared.
+fn found_after(change: fn()) -> List<Text> {
+  drive = scan.scan(["d"])
+  matches = matching.find_matches(drive)
+  _ = tasks.sleep(1s)
+  change()
+  outline(conclude(drive, matches))
+}
+
 // Returns a line for each finding, with its waste, its kept entry and its extra ones.
-fn found() -> List<Text> {
-  (tree, all) = survey(["d"])
+fn outline(surveyed: (Tree, List<Finding>)) -> List<Text> {
+  (tree, all) = surveyed
   all.map(finding => {
     extras = finding.extras.map(id => tree.path_below_top(id)).join(" ")
     sign = match finding.relation {
@@ -140,4 +152,65 @@ test "a folder with an unreadable entry can be kept, but is never extra" {
   write("a/x=1 a/secret/y=22 b/x=1")
   file_details.chmod("d/a/secret", 0)
   expect found() == ["1: a has b"]
+}
+
+type Change =
+  | rewrite
+  | rewrite_and_set_time_back
+  | remove
+  | add_file
+  | add_and_remove
+  | move_folder
+  | deny
+
+fn Change.make(self, folder: Path) {
+  file: Path = "{folder}/y"
+  match self {
+    :rewrite => io.open_to_write(file).write_at(0, "33")
+    :rewrite_and_set_time_back => {
+      before = io.stat(file) else panic("the test wrote it")
+      io.open_to_write(file).write_at(0, "33")
+      file_details.set_times(file, before.modified, before.modified)
+    }
+    :remove => io.remove(file)
+    :add_file => io.save("{folder}/new", "333")
+    :add_and_remove => {
+      io.save("{folder}/new", "333")
+      io.remove("{folder}/new")
+    }
+    :move_folder => io.rename(folder, "moved")
+    :deny => file_details.chmod(file, 0)
+  }
+}
+
+test "a folder with an entry that changes after the comparison isn't extra" {
+  write("a/x=1 a/s/y=22 a/own=4444 b/x=1 b/s/y=22")
+  expect found_after(() => {}) == ["3: a has b"]
+  change = each(Change.all)
+  expect found_after(() => change.make("d/b/s"))
+    == if change is :add_file | :add_and_remove {
+      ["2: b/s has a/s", "1: a/x = b/x"]  // Its own file is intact, so it can still be kept.
+    } else {
+      ["1: a/x = b/x"]
+    }
+}
+
+test "a kept copy that changes after the comparison doesn't count" {
+  write("a/x=1 a/s/y=22 a/own=4444 b/x=1 b/s/y=22")
+  change: Change = each(:rewrite, :rewrite_and_set_time_back, :remove, :move_folder, :deny)
+  expect found_after(() => change.make("d/a/s")) == ["1: a/x = b/x"]
+}
+
+test "an unreadable file counts even if it's empty or a hard link" {
+  write("a/x=1 b/x=1")
+  if each(true, false) {
+    write("a/y= b/y=")
+    file_details.chmod("d/a/y", 0)
+  } else {
+    write("a/y=22")
+    file_details.make_hard_link("d/a/y", "d/b/y")
+  }
+
+  file_details.chmod("d/b/y", 0)
+  expect found() == ["1: a/x = b/x"]
 }

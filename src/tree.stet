@@ -85,14 +85,12 @@ pub fn Tree.add(edit self, parent: EntryId?, take name: Text, take kind: Kind) -
 
 pub fn Tree.close(edit self, folder: EntryId) { @entries[folder].end = @entries.size }
 
-// Records the entry's problem, unless it has one already.
+// Records the entry's problem, unless it has one already. A file's problem goes to all its names.
 pub fn Tree.flag(edit self, id: EntryId, problem: Problem) {
-  edit entry = @entries[id]
-  entry.problem = entry.problem else problem
-}
+  if @entries[id].problem is not none { return }
 
-pub fn Tree.flag_file(edit self, file: FileId, problem: Problem) {
-  for name in copy @files[file].names { @flag(name, problem) }
+  names: List<EntryId> = if @entries[id].kind is :file(file) { @files[file].names } else { [id] }
+  for name in names { @entries[name].problem = problem }
 }
 
 // Returns the file that this entry names, unless it's empty or isn't a regular file.

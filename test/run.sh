@@ -47,6 +47,21 @@ expect_report 0 sparse <<'END'
 Scanned 2 files in 1 folder: 0 B wasted in 1 finding.
 END
 
+# A file that's open for writing may be about to change.
+mkdir -p busy/a busy/b
+echo one | tee busy/a/done > busy/b/done
+echo three | tee busy/a/log > busy/b/log
+exec 7>> busy/b/log
+expect_report 1 busy <<'END'
+4 B wasted: identical files
+  keep   busy/a/done
+  extra  busy/b/done
+
+Scanned 4 files in 3 folders: 4 B wasted in 1 finding.
+END
+exec 7>&-
+grep -q '^dupfolders: busy/b/log: changed during the scan' err
+
 code=0
 "$PROGRAM" odd > /dev/full 2> err || code=$?
 [ "$code" = 3 ]
