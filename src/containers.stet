@@ -31,8 +31,8 @@ fn Containers.is_wrapper(self, folder: EntryId) -> Bool {
 }
 
 // Returns a folder that has all the twins' contents, among the entries that remain outside them,
-// and that `is_suitable` accepts. It's one apart from the twins if possible. A folder above one of
-// them has to have a copy directly in it, or any scattered copies would make the top a container.
+// and that `is_suitable` accepts. It's one apart from some twin if possible. A folder above them
+// all has to have a copy directly in it, or any scattered copies would make the top a container.
 pub fn Containers.find(
   self,
   twins: Twins,
@@ -51,7 +51,7 @@ pub fn Containers.find(
     while @tree.entries[at].parent is some(folder) and not tried.has(folder) {
       tried.add(folder)
       at = folder
-      is_above = not @tree.within(folder, twins.folders).is_empty()
+      is_above = @tree.within(folder, twins.folders).size == twins.folders.size
       if is_above and not needed.any(content => @duplicates_by_parent.has((folder, content))) {
         continue
       }

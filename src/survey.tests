@@ -214,3 +214,8 @@ test "an unreadable file counts even if it's empty or a hard link" {
   file_details.chmod("d/b/y", 0)
   expect found() == ["1: a/x = b/x"]
 }
+
+test "a container can be above one of the identical folders that it contains" {
+  write("a/x=1 a/y=22 c/old/x=1 c/old/y=22 c/p/x=1 c/p/own=333 c/q/y=22 c/q/own=4444")
+  expect found() == ["6: c has a c/old"]
+}

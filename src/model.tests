@@ -1,0 +1,230 @@
+// Runs whole surveys on generated drives, and checks the findings against a plain list of what was
+// written there.
+import file_details
+import io
+import system { FakeDisk }
+import ./findings { Relation }
+import ./survey
+
+with Fs, Disk, FileInfo, FileControl = FakeDisk.new()
+
+// The drives use few places, names and texts, so that most of them have repeats.
+table Place | path: Str {
+  top       | "d/"
+  a         | "d/a/"
+  b         | "d/b/"
+  c         | "d/c/"
+  a_s       | "d/a/s/"
+  a_t       | "d/a/t/"
+  b_s       | "d/b/s/"
+  c_s       | "d/c/s/"
+}
+
+table Body | text: Str {
+  one      | "1"
+  two      | "2"
+  long     | "333"
+  empty    | ""
+}
+
+type Name = x | y | z
+
+type Step =
+  | write(Place, Name, Body)
+  | symlink(Place, Name, target: Name)
+  | copy_folder(from: Place, to: Place)
+  | link_folder(from: Place, to: Place)
+  | link_outside(u8)
+  | deny(u8)
+
+type Steps = List<Step> where it.size <= 16
+
+// One name on the drive. Hard links have the same `file`.
+data Item { path: Text, file: Int, text: Text, is_symlink: Bool = false }
+data Model { items: List<Item> = [], denied: List<Int> = [] }
+
+fn Item.has_bytes(self) -> Bool { not @is_symlink and not @text.is_empty() }
+fn Item.is_in(self, path: Str) -> Bool { @path == path or @path.starts_with("{path}/") }
+
+fn Item.says(self) -> Text {
+  if @is_symlink { return "a link to {@text}" }
+  if @text.is_empty() { "an empty {@path.cut_last('/').1 else @path}" } else { @text }
+}
+
+fn disk_path(path: Str) -> Path {
+  here: Path = "."
+  here.inside(path) else panic("the model's paths are relative")
+}
+
+fn Model.add(edit self, item: Item, linked_to: Str? = none) {
+  if @items.any(other => other.path == item.path) { return }
+
+  io.make_folders(disk_path(item.path.cut_last('/').0), durable: false)
+  if item.is_symlink {
+    file_details.make_symlink_below(io.Folder.open_to_edit("."), item.path, item.text)
+  } else if linked_to is some(original) {
+    file_details.make_hard_link(disk_path(original), disk_path(item.path))
+  } else {
+    Fs.write_file(item.path, item.text)
+  }
+
+  @items.push(item)
+}
+
+fn Model.copy_folder(edit self, from: Place, to: Place, as_links: Bool) {
+  for item in copy @items {
+    path = "{to.path}{item.path.strip_prefix(from.path) else continue}"
+    if as_links {
+      @add(Item { ..item, path }, item.path)
+    } else {
+      @add(Item { ..item, path, file: @items.size })
+    }
+  }
+}
+
+fn Model.pick_file(self, choice: u8) -> Item? {
+  files = @items.filter(item => not item.is_symlink)
+  if files.is_empty() { none } else { files[Int(choice) % files.size] }
+}
+
+fn Model.build(steps: [Step]) -> Model {
+  var model = Model {}
+  io.make_folders("d")
+  model.add(Item { path: "d/a/x", file: 0, text: "1" })
+  for step in steps {
+    if model.items.size > 40 { break }  // Each copy can double the drive.
+    file = model.items.size
+    match step {
+      :write(place, name, body) =>
+        model.add(Item { path: "{place.path}{name}", file, text: body.text })
+      :symlink(place, name, target) =>
+        model.add(Item { path: "{place.path}{name}", file, text: target.name, is_symlink: true })
+      :copy_folder(from, to) => model.copy_folder(from, to, false)
+      :link_folder(from, to) => model.copy_folder(from, to, true)
+      :link_outside(choice) => if model.pick_file(choice) is some(item) {
+        model.add(Item { ..item, path: "outside/{file}" }, item.path)
+      }
+      :deny(choice) => if model.pick_file(choice) is some(item) { model.denied.push(item.file) }
+    }
+  }
+
+  for item in model.items {
+    if not item.is_symlink and model.denied.has(item.file) {
+      file_details.chmod(disk_path(item.path), 0)
+    }
+  }
+
+  model
+}
+
+fn Model.at(self, path: Str) -> List<Item> { @items.filter(item => item.is_in(path)) }
+
+fn Model.apart_from(self, paths: [Text]) -> Model {
+  Model { ..self, items: @items.filter(item => not paths.any(path => item.is_in(path))) }
+}
+
+fn Model.listing(self, folder: Str) -> List<Text> {
+  @at(folder).map(item => "{item.path.trim_prefix(folder)} {item.says()}").sorted()
+}
+
+fn Model.has_copies(self, folder: Str, items: [Item]) -> Bool {
+  readable = @at(folder).filter(item => not @denied.has(item.file))
+  items.all(
+    item => not @denied.has(item.file) and readable.any(other => other.says() == item.says())
+  )
+}
+
+fn Model.has_hard_links(self) -> Bool {
+  @items.any(item => @items.count(other => other.file == item.file) > 1)
+}
+
+fn Model.space(self) -> Int {
+  var sizes = Map<Int, Int>()
+  for item in @items {
+    if item.has_bytes() { sizes[item.file] = item.text.size }
+  }
+
+  sizes.values().sum()
+}
+
+data Said { relation: Relation, kept: Text, extras: List<Text>, waste: Int }
+
+fn report() -> List<Said> {
+  (tree, found) = survey.survey(["d"])
+  found.map(finding => Said {
+    relation: finding.relation,
+    kept: tree.path(finding.kept),
+    extras: finding.extras.map(id => tree.path(id)),
+    waste: finding.waste,
+  })
+}
+
+fn check_is_true(model: Model, said: Said) {
+  for extra in said.extras {
+    expect model.apart_from(said.extras).has_copies(said.kept, model.at(extra))
+    if said.relation is :same_folder { expect model.listing(extra) == model.listing(said.kept) }
+  }
+
+  if not model.has_hard_links() {
+    expect said.waste == model.space() - model.apart_from(said.extras).space()
+  }
+}
+
+fn check_report(model: Model) {
+  all = report()
+  for said in all { check_is_true(model, said) }
+  expect all.map(said => (said.relation == :same_file, -said.waste)).is_sorted()
+
+  // Nothing at or below an extra entry is named again.
+  extras = all.flat_map(said => said.extras)
+  named = extras + all.map(said => said.kept)
+  for extra in extras {
+    expect named.count(path => path == extra or path.starts_with("{extra}/")) == 1
+  }
+
+  // Removing all that's extra loses nothing, frees exactly the waste, and leaves no duplicates.
+  rest = model.apart_from(extras)
+  for extra in extras { expect rest.has_copies("d", model.at(extra)) }
+  expect all.sum(said => said.waste) == model.space() - rest.space()
+  comparable = rest.at("d").filter(item => item.has_bytes() and not model.denied.has(item.file))
+  for item in comparable {
+    expect comparable.all(other => other.text != item.text or other.file == item.file)
+  }
+
+  // No folder that another contains is left to be listed file by file.
+  if model.has_hard_links() { return }
+  unsettled =
+    model.apart_from(all.filter(said => said.relation != :same_file).flat_map(said => said.extras))
+  folders = Place.all.map(place => Text(place.path.trim_suffix("/")))
+  for folder in folders {
+    held = model.at(folder)
+    if not held.any(item => item.has_bytes()) or unsettled.at(folder) != held { continue }
+    for other in folders {
+      is_apart = not "{other}/".starts_with("{folder}/") and not "{folder}/".starts_with("{other}/")
+      if is_apart { expect not unsettled.has_copies(other, held) }
+    }
+  }
+}
+
+test "the findings are true, safe and complete" (steps: Steps) { check_report(Model.build(steps)) }
+
+type PlainSteps = List<(Place, Name, Bool)> where it.size <= 12
+
+test "the same holds on a drive of plain files, where folders often contain each other" (
+  files: PlainSteps,
+) {
+  check_report(Model.build(files.map(((place, name, is_one)) => {
+    Step.write(place, name, if is_one { :one } else { :long })
+  })))
+}
+
+test "a drive on which a container was once missed" {
+  check_report(Model.build([
+    :write(:a_t, :x, :one),
+    :write(:a, :z, :two),
+    :symlink(:c, :x, :z),
+    :deny(8),
+    :symlink(:a_t, :y, :z),
+    :copy_folder(:top, :c),
+  ]))
+}
