@@ -107,8 +107,18 @@ fn Planner.replace_extra_containers(edit self) {
   }
 }
 
+spec fn may_precede(first: Finding, second: Finding) -> Bool {
+  if (first.relation is :same_file) == (second.relation is :same_file) {
+    first.waste >= second.waste
+  } else {
+    second.relation is :same_file
+  }
+}
+
 // Returns the findings in the report's order.
 pub fn find(tree: Tree, contents: Contents) -> List<Finding> {
+  claim every at in 1..result.size { may_precede(result[at - 1], result[at]) }
+
   roles = List.filled(tree.entries.size, Role.undecided)
   var planner = Planner { tree, contents, roles, ledger: Ledger.new(tree.files) }
   containers = Containers.new(tree, contents)

@@ -4,6 +4,9 @@ import io
 import ./report
 import ./survey
 
+// It changes nothing on the drive.
+claim never uses files except [files.read]
+
 // The exit codes, apart from 0.
 const some_entries_unknown: u8 = 1
 const could_not_start: u8 = 2

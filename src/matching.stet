@@ -39,10 +39,27 @@ fn Matches.survivors(edit self, results: [Hashed]) -> List<List<FileId>> {
   sharing(keyed)
 }
 
+// True if a full comparison of these two files has found no difference.
+spec fn were_compared(leader: FileId, file: FileId) -> Bool {
+  any Source.has_same_bytes(one, other) returned is_same {
+    is_same and one.file == leader and other.file == file
+  }
+}
+
+spec fn are_confirmed(groups: [List<FileId>]) -> Bool {
+  every group in groups {
+    every at in 1..group.size { were_compared(group[0], group[at]) }
+  }
+}
+
 data Sorted { same: List<FileId> = [], different: List<FileId> = [], troubles: List<Trouble> = [] }
 
 // Compares each of the others with the leader. Fails if the trouble is the leader's own.
 fn compare_with(drive: Drive, leader: FileId, others: [FileId]) -> Sorted {
+  claim if succeeds {
+    every file in result.same { were_compared(leader, file) }
+  }
+
   source = Source.open(drive, leader)
   var sorted = Sorted {}
   for file in others {
@@ -60,6 +77,8 @@ fn compare_with(drive: Drive, leader: FileId, others: [FileId]) -> Sorted {
 
 // Settles the first file, by finding all its copies. Returns the files that are still unsettled.
 fn Matches.settle_first(edit self, drive: Drive, files: [FileId]) -> List<FileId> {
+  claim are_confirmed(@groups[(old @groups).size..]) and (old @groups).is_prefix_of(@groups)
+
   sorted = compare_with(drive, files[0], files[1..]) catch trouble {
     @troubles.push(trouble)
     return files[1..]
@@ -73,6 +92,8 @@ fn Matches.settle_first(edit self, drive: Drive, files: [FileId]) -> List<FileId
 // Files with the same sample are usually all the same, so one round settles them. If many are left,
 // they're split by a hash of all their bytes, so as not to compare every pair.
 fn match_group(drive: Drive, files: [FileId]) -> Matches {
+  claim are_confirmed(result.groups)
+
   var matches = Matches {}
   rest = matches.settle_first(drive, files)
   alike: List<List<FileId>> = if rest.size > 2 {
@@ -91,6 +112,8 @@ fn match_group(drive: Drive, files: [FileId]) -> Matches {
 
 // Empty files are left out, since they waste nothing.
 pub fn find_matches(drive: Drive) -> Matches {
+  claim are_confirmed(result.groups)
+
   var sizes = List<(FileId, Int)>()
   for id, file in drive.tree.files {
     if file.stamp.size > 0 { sizes.push((id, file.stamp.size)) }
@@ -104,7 +127,11 @@ pub fn find_matches(drive: Drive) -> Matches {
 
   var matches = Matches {}
   survivors = matches.survivors(samples.flat_map(batch => batch))
-  for found in cores.map(survivors, group => match_group(drive, group)) {
+  settled = cores.map(survivors, group => match_group(drive, group))
+  prove every found in settled { are_confirmed(found.groups) }
+  for found in settled {
+    invariant are_confirmed(matches.groups)
+
     matches.groups.extend(found.groups)
     matches.troubles.extend(found.troubles)
   }

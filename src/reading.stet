@@ -16,7 +16,7 @@ fn Trouble.of(file: FileId, error: io.Error) -> Trouble {
   Trouble { file, problem: Problem.of(error.reason) }
 }
 
-pub type Source { file: FileId, stamp: Stamp, handle: io.File }
+pub type Source { pub readonly file: FileId, stamp: Stamp, handle: io.File }
 
 pub fn Source.open(drive: Drive, file: FileId) -> Source {
   name = drive.tree.files[file].names[0]
@@ -63,10 +63,28 @@ pub fn Source.digest(self) -> u64 {
 
 // Reads both files to their ends, or to their first difference.
 fn compare_bytes(left: Source, right: Source) -> Bool {
+  claim never uses files except [files.read]
+  claim every a: List<u8> {
+    every b: List<u8> {
+      if succeeds and io.holds(left.handle.name, a) and io.holds(right.handle.name, b) {
+        result == (a == b)
+      }
+    }
+  }
+
   // The spare byte lets one read find the end of a small file.
   size = left.stamp.size.clamp(0, chunk_bytes - 1) + 1
   var left_chunk = List.filled(size, u8(0)), right_chunk = List.filled(size, u8(0)), at = 0
   loop {
+    invariant left_chunk.size == size and right_chunk.size == size and 0 <= at
+    invariant every a: List<u8> {
+      every b: List<u8> {
+        if io.holds(left.handle.name, a) and io.holds(right.handle.name, b) {
+          at <= a.size and at <= b.size and a[..at] == b[..at]
+        }
+      }
+    }
+
     left_count = left.read_at(at, edit left_chunk)
     right_count = right.read_at(at, edit right_chunk)
     if left_chunk[..left_count] != right_chunk[..right_count] { return false }
@@ -76,6 +94,8 @@ fn compare_bytes(left: Source, right: Source) -> Bool {
 }
 
 pub fn Source.has_same_bytes(self, other: Source) -> Bool {
+  claim if succeeds { compare_bytes returned result }
+
   is_same = compare_bytes(self, other)
   @check_unchanged()
   other.check_unchanged()

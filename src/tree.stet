@@ -63,7 +63,8 @@ pub fn File.of(metadata: Metadata) -> File {
 }
 
 // The scan can find more names than the system counts, as when a file is mounted on another.
-pub fn File.name_count(self) -> Size { max(@links, @names.size) }
+// A file that was found has at least one.
+pub fn File.name_count(self) -> Size { max(max(@links, @names.size), 1) }
 
 pub fn File.is_linked_outside(self) -> Bool { @links > @names.size }
 
