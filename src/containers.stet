@@ -30,15 +30,10 @@ fn Containers.is_wrapper(self, folder: EntryId) -> Bool {
   filled is [only] and @tree.entries[only].kind is :folder(_)
 }
 
-// Returns a folder that has all the twins' contents, among the entries that remain outside them,
-// and that `is_suitable` accepts. It's one apart from some twin if possible. A folder above them
-// all has to have a copy directly in it, or any scattered copies would make the top a container.
-pub fn Containers.find(
-  self,
-  twins: Twins,
-  remains: fn(EntryId) -> Bool,
-  is_suitable: fn(EntryId) -> Bool,
-) -> EntryId? {
+// Returns a folder that has all the twins' contents, among the entries that remain outside them.
+// It's one apart from some twin if possible. A folder above them all has to have a copy directly in
+// it, or any scattered copies would make the top a container.
+pub fn Containers.find(self, twins: Twins, remains: fn(EntryId) -> Bool) -> EntryId? {
   if @is_wrapper(twins.folders[0]) { return none }
 
   // Any container is above a copy of the rarest content. The rarest also rule one out the soonest.
@@ -62,7 +57,6 @@ pub fn Containers.find(
       })
 
       if not has_all { continue }
-      if not is_suitable(folder) { break }
       if not is_above { return folder }
       above_twins.push(folder)
     }

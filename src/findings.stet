@@ -88,13 +88,13 @@ fn Planner.settle_folders(edit self, containers: Containers, all_twins: Twins) {
   twins = Twins { ..all_twins, folders: all_twins.folders.filter(id => @remains(id)) }
   if twins.folders.is_empty() { return }
 
-  container = containers.find(
-    twins,
-    id => @remains(id),
-    folder => twins.folders.any(id => @is_separate_from(id, folder)),
-  ) else return @keep_one(:same_folder, twins.folders)
+  // A twin that's only hard links to the container's files wastes nothing, and isn't reported.
+  if containers.find(twins, id => @remains(id)) is some(container) {
+    extras = twins.folders.filter(id => @is_separate_from(id, container))
+    if not extras.is_empty() { return @record(:contained, container, extras) }
+  }
 
-  @record(:contained, container, twins.folders.filter(id => @is_separate_from(id, container)))
+  @keep_one(:same_folder, twins.folders)
 }
 
 // A container with no more than its extra's contents can be found extra later. The folder that's

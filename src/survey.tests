@@ -219,3 +219,10 @@ test "a container can be above one of the identical folders that it contains" {
   write("a/x=1 a/y=22 c/old/x=1 c/old/y=22 c/p/x=1 c/p/own=333 c/q/y=22 c/q/own=4444")
   expect found() == ["6: c has a c/old"]
 }
+
+test "a folder of hard links into a larger one wastes nothing" {
+  write("a/x=1 a/own=22 c/x=1 c/own=333")
+  io.make_folders("d/b")
+  file_details.make_hard_link("d/a/x", "d/b/y")
+  expect found() == ["1: a/x = c/x"]
+}

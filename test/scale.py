@@ -1,0 +1,40 @@
+#!/usr/bin/env python3
+# Runs the built program on drives whose shapes would make a naive search take quadratic time.
+import os
+import subprocess
+
+COUNT = 10_000
+
+
+def write(path, contents):
+    os.makedirs(os.path.dirname(path), exist_ok=True)
+    with open(path, "w") as file:
+        file.write(contents)
+
+
+def expect_summary(top, summary):
+    run = subprocess.run(
+        [os.environ["PROGRAM"], top], capture_output=True, text=True, check=True, timeout=120
+    )
+    assert run.stdout.splitlines()[-1] == summary, (top, run.stdout[-500:])
+
+
+# Every folder contains every other.
+for n in range(COUNT):
+    write(f"renamed/{n}/name{n}", "same")
+expect_summary(
+    "renamed", "Scanned 10,000 files in 10,001 folders: 39.1 KiB wasted in 9,999 findings."
+)
+
+# The same again, but they're all one file, which has one real copy.
+write("links/file", "same")
+write("links/real-copy", "same")
+for n in range(COUNT):
+    os.mkdir(f"links/{n}")
+    os.link("links/file", f"links/{n}/name{n}")
+expect_summary("links", "Scanned 2 files in 10,001 folders: 4 B wasted in 1 finding.")
+
+# The files have the same size and the same samples, and come in pairs.
+for n in range(COUNT // 2):
+    write(f"alike/{n}", "x" * 5000 + f"{n // 2:05}" + "x" * 15_475)
+expect_summary("alike", "Scanned 5,000 files in 1 folder: 48.8 MiB wasted in 2,500 findings.")
