@@ -19,11 +19,7 @@ fn Trouble.of(file: FileId, error: io.Error) -> Trouble {
 pub type Source { pub readonly file: FileId, stamp: Stamp, handle: io.File }
 
 pub fn Source.open(drive: Drive, file: FileId) -> Source {
-  name = drive.tree.files[file].names[0]
-  handle = drive.top_of(name).open(drive.tree.path_below_top(name)) catch e {
-    fail Trouble.of(file, e)
-  }
-
+  handle = drive.open(drive.tree.files[file].names[0]) catch e { fail Trouble.of(file, e) }
   source = Source { file, stamp: drive.tree.files[file].stamp, handle }
   source.check_unchanged()
   source

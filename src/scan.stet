@@ -35,9 +35,30 @@ fn list(folder: io.Folder) -> List<Listed> {
   })
 }
 
+// The system takes paths of under 4,096 bytes. std goes down a longer one a name at a time, which
+// is very slow in a deep tree, so this goes down in long steps.
+const max_step_bytes = 4000
+
+// Calls `f` with a folder on the way from `top` to `path`, and with the rest of the path.
+fn approach<T: Owned>(top: io.Folder, path: Str, f: fn(io.Folder, Str) -> T fails io.Error) -> T {
+  if path.size > max_step_bytes and path.first_bytes(max_step_bytes).find_last('/') is some(slash) {
+    return approach(top.subfolder(path[..slash]), path[slash + 1..], f)
+  }
+
+  f(top, path)
+}
+
 // Calls `f` with the folder at `path` below `top`, or with `top` itself if the path is empty.
 pub fn with_folder<T: Owned>(top: io.Folder, path: Str, f: fn(io.Folder) -> T fails io.Error) -> T {
-  if path.is_empty() { f(top) } else { f(top.subfolder(path)) }
+  if path.is_empty() {
+    f(top)
+  } else {
+    approach(top, path, (near, rest) => f(near.subfolder(rest)))
+  }
+}
+
+pub fn Drive.open(self, id: EntryId) -> io.File {
+  approach(@top_of(id), @tree.path_below_top(id), (near, rest) => near.open(rest))
 }
 
 type Scanner {
