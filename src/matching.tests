@@ -73,3 +73,23 @@ test "whichever call fails, one file is left out, and the others are still match
   expect (matches.groups[0] + matches.troubles.map(trouble => trouble.file)).sorted()
     == [0, 1, 2, 3]
 }
+
+test "a failed call never joins files that have the same sample" {
+  for index, at in [5000, 5001, 5002, 5001, 5002] {
+    Fs.files["d/{index}"] = zeros_but_one(20_000, at)
+  }
+
+  drive = scan.scan(["d"])
+  call = each(0..=150)
+  Fs.failing_calls = [call]
+  matches = find_matches(drive)
+  if call == 150 { expect matches.troubles.is_empty() }  // So no call was left out.
+  expected: List<Text> = match matches.troubles.map(trouble => trouble.file) {
+    [] | [0] => ["1=3", "2=4"]
+    [1] | [3] => ["2=4"]
+    [2] | [4] => ["1=3"]
+    else => panic("one failed call leaves out one file")
+  }
+
+  expect group_names(drive, matches) == expected
+}

@@ -1,0 +1,15 @@
+import system { FakeDisk }
+
+with Fs, Disk, FileInfo, FileControl = FakeDisk.new()
+
+test "a folder that was seen under another name, as a bind mount is, isn't entered again" {
+  Fs.files["d/mounted/x"] = ['1']
+  top = io.Folder.open_to_read("d")
+  mounted = file_details.metadata_of(top.subfolder("mounted"))
+  stamp = Stamp.of(file_details.metadata_of(top))
+
+  var scanner = Scanner { seen_folders: Set.of([(mounted.device, mounted.inode)]) }
+  id = scanner.tree.add(none, "d", :folder(stamp))
+  scanner.walk(top, id, stamp)
+  expect scanner.tree.entries.map(entry => entry.problem) == [none, :scanned_already]
+}
