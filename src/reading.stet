@@ -90,7 +90,14 @@ fn compare_bytes(left: Source, right: Source) -> Bool {
 }
 
 pub fn Source.has_same_bytes(self, other: Source) -> Bool {
-  claim if succeeds { compare_bytes returned result }
+  claim never uses files except [files.read]
+  claim every a: List<u8> {
+    every b: List<u8> {
+      if succeeds and io.holds(@handle.name, a) and io.holds(other.handle.name, b) {
+        result == (a == b)
+      }
+    }
+  }
 
   is_same = compare_bytes(self, other)
   @check_unchanged()
