@@ -18,3 +18,24 @@
 5. Nothing inside a folder that's reported as extra is listed again.
 6. Folders come before single files, and the largest waste comes first in each.
 7. The program changes nothing on the drive.
+
+## Other rules
+- Of identical copies, the kept one is in a folder that's already kept, or else has the most space
+  hard-linked outside the scan, or else is in the folder named first, nearest its top, and first by
+  name.
+- Identical folders that another folder contains are one finding, in which they're all extra.
+- A folder that only wraps one subfolder isn't reported as contained. The subfolder is.
+- Empty files aren't listed. In a folder, one matches only an empty file of the same name, and a
+  symbolic link matches only a link with the same target text.
+- Empty subfolders count for identical folders, but not for contained ones.
+- A folder with a pipe, a socket, a device or a mount point in it is never extra. That alone doesn't
+  change the exit code.
+- A folder with an unreadable or changing entry can still be kept, for its files that are intact.
+- A folder that only has hard links to the kept one's files isn't reported. A real copy is reported
+  even if it wastes 0 B, as when it has a name outside the scan.
+- A file's space is its size, or what it takes on the disk if that's less, as for a sparse file.
+- A repeated file that some program has open for writing counts as changing. Linux only tells that
+  to the file's owner or root, on a local disk.
+- The report is true as of each entry's last check, which comes after all the comparisons.
+- A folder that's named twice, is inside another that's named, or is bind-mounted is scanned once.
+- Paths are quoted for a shell. One with control characters, or that isn't UTF-8, is shown as $'…'.

@@ -1,4 +1,6 @@
 // dupfolders FOLDER...
+//
+// The command line and the exit codes. survey.stet has the steps of a run.
 import cli
 import io
 import ./report
