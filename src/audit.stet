@@ -41,12 +41,7 @@ fn mark_removed(tree: Tree, extras: [EntryId]) -> List<Bool> {
   claim every id in 0..result.size { result[id] == is_removed(tree, extras, id) }
 
   var removed = List.filled(tree.entries.size, false)
-  for at, extra in extras {
-    invariant removed.size == tree.entries.size
-    invariant every id in 0..removed.size { removed[id] == is_removed(tree, extras[..at], id) }
-
-    removed[extra..tree.entries[extra].end].fill(true)
-  }
+  for extra in extras { removed[extra..tree.entries[extra].end].fill(true) }
 
   removed
 }

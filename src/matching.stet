@@ -130,8 +130,6 @@ pub fn find_matches(drive: Drive) -> Matches {
   settled = cores.map(survivors, group => match_group(drive, group))
   prove every found in settled { are_confirmed(found.groups) }
   for found in settled {
-    invariant are_confirmed(matches.groups)
-
     matches.groups.extend(found.groups)
     matches.troubles.extend(found.troubles)
   }

@@ -72,7 +72,6 @@ fn compare_bytes(left: Source, right: Source) -> Bool {
   size = left.stamp.size.clamp(0, chunk_bytes - 1) + 1
   var left_chunk = List.filled(size, u8(0)), right_chunk = List.filled(size, u8(0)), at = 0
   loop {
-    invariant left_chunk.size == size and right_chunk.size == size and 0 <= at
     invariant every a: List<u8> {
       every b: List<u8> {
         if io.holds(left.handle.name, a) and io.holds(right.handle.name, b) {
