@@ -9,6 +9,9 @@
   over the whole drive would make its top a container.
 - **Is a repeat within the kept folder of a pair a match "inside" the pair?** We say no. It wastes
   space that the pair doesn't account for, so it's listed, once, by its names in the kept folder.
+- **May a run move access times?** We say yes. Stet can't open a file with O_NOATIME, which only
+  works for the file's owner or root anyway. Setting the time back would be a write, and would move
+  the change time that backup tools watch. To keep them, scan a read-only or `noatime` mount.
 
 ## Rules that must always hold
 1. Two files are called duplicates only after all their bytes were compared.
@@ -17,7 +20,8 @@
 4. If I remove everything that the report calls extra, I still have a copy of every file.
 5. Nothing inside a folder that's reported as extra is listed again.
 6. Folders come before single files, and the largest waste comes first in each.
-7. The program changes nothing on the drive.
+7. The program writes nothing to the drive: no contents, names, owners, modes or times. Linux itself
+   may move the access time of a file, a folder or a link that it reads, as for any reader.
 
 ## Other rules
 - Of identical copies, the kept one is in a folder that's already kept, or else has the most space

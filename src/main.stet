@@ -6,7 +6,7 @@ import io
 import ./report
 import ./survey
 
-// It changes nothing on the drive.
+// It writes nothing to the drive. The system may still move the access time of what it reads.
 claim never uses files except [files.read]
 
 // The exit codes, apart from 0.

@@ -65,3 +65,9 @@ grep -q '^dupfolders: busy/b/log: changed during the scan' err
 code=0
 "$PROGRAM" odd > /dev/full 2> err || code=$?
 [ "$code" = 3 ]
+
+# A run leaves all but the access times as they were. Any change to an entry would move its ctime.
+snapshot() { find odd deep deep2 sparse busy -printf '%p %y %i %n %m %U %G %s %b %T@ %C@ %l\n'; }
+snapshot > before
+"$PROGRAM" odd deep deep2 sparse busy > out
+snapshot | cmp before -
