@@ -34,6 +34,7 @@ type Step =
   | symlink(Place, Name, target: Name)
   | copy_folder(from: Place, to: Place)
   | link_folder(from: Place, to: Place)
+  | link_file(u8, Place, Name)
   | link_outside(u8)
   | deny(u8)
 
@@ -101,6 +102,9 @@ fn Model.build(steps: [Step]) -> Model {
         model.add(Item { path: "{place.path}{name}", file, text: target.name, is_symlink: true })
       :copy_folder(from, to) => model.copy_folder(from, to, false)
       :link_folder(from, to) => model.copy_folder(from, to, true)
+      :link_file(choice, place, name) => if model.pick_file(choice) is some(item) {
+        model.add(Item { ..item, path: "{place.path}{name}" }, item.path)
+      }
       :link_outside(choice) => if model.pick_file(choice) is some(item) {
         model.add(Item { ..item, path: "outside/{file}" }, item.path)
       }
@@ -134,8 +138,9 @@ fn Model.has_copies(self, folder: Str, items: [Item]) -> Bool {
   )
 }
 
-fn Model.has_hard_links(self) -> Bool {
-  @items.any(item => @items.count(other => other.file == item.file) > 1)
+// Returns true if `folder` has another name for each of these items that takes space.
+fn Model.has_names(self, folder: Str, items: [Item]) -> Bool {
+  items.all(item => not item.has_bytes() or @at(folder).any(other => other.file == item.file))
 }
 
 fn Model.space(self) -> Int {
@@ -162,17 +167,61 @@ fn report() -> List<Said> {
 fn check_is_true(model: Model, said: Said) {
   for extra in said.extras {
     expect model.apart_from(said.extras).has_copies(said.kept, model.at(extra))
+    expect model.listing(extra) == model.listing(said.extras[0])
     if said.relation is :same_folder { expect model.listing(extra) == model.listing(said.kept) }
   }
+}
 
-  if not model.has_hard_links() {
-    expect said.waste == model.space() - model.apart_from(said.extras).space()
+// The findings can be acted on in some order, folders first, in which each frees just its waste.
+// Without hard links, any order does.
+fn check_wastes(model: Model, all: [Said]) {
+  var rest = copy model, waiting = copy all
+  while not waiting.is_empty() {
+    next = waiting.find_where(said => {
+      (said.relation == :same_file) == (waiting[0].relation == :same_file)
+        and said.waste == rest.space() - rest.apart_from(said.extras).space()
+    }) else panic("no finding frees the waste that it reports")
+
+    rest = rest.apart_from(waiting.remove(next).extras)
+  }
+}
+
+// No folder that another contains is left to be listed file by file, unless it only has hard links
+// to the files of a folder that contains it.
+fn check_no_container_is_missed(model: Model, all: [Said]) {
+  unsettled =
+    model.apart_from(all.filter(said => said.relation != :same_file).flat_map(said => said.extras))
+  folders = Place.all.map(place => Text(place.path.trim_suffix("/")))
+  for folder in folders {
+    held = model.at(folder)
+    if not held.any(item => item.has_bytes()) or unsettled.at(folder) != held { continue }
+
+    // A wrapper is checked by way of the subfolder that has all its contents.
+    if folders.any(inner => inner.starts_with("{folder}/") and model.at(inner) == held) { continue }
+
+    outside = model.apart_from([folder])
+    if folders.any(other => outside.has_copies(other, held) and outside.has_names(other, held)) {
+      continue
+    }
+
+    // An identical folder that's only hard links to this one isn't reported, and doesn't contain
+    // it.
+    rest = unsettled.apart_from(folders.filter(twin => {
+      model.listing(twin) == model.listing(folder) and model.has_names(folder, model.at(twin))
+    }))
+
+    for other in folders {
+      is_apart = not "{other}/".starts_with("{folder}/") and not "{folder}/".starts_with("{other}/")
+      if is_apart { expect not rest.has_copies(other, held) }
+    }
   }
 }
 
 fn check_report(model: Model) {
   all = report()
   for said in all { check_is_true(model, said) }
+  check_wastes(model, all)
+  check_no_container_is_missed(model, all)
   expect all.map(said => (said.relation == :same_file, -said.waste)).is_sorted()
 
   // Nothing at or below an extra entry is named again.
@@ -190,20 +239,6 @@ fn check_report(model: Model) {
   for item in comparable {
     expect comparable.all(other => other.text != item.text or other.file == item.file)
   }
-
-  // No folder that another contains is left to be listed file by file.
-  if model.has_hard_links() { return }
-  unsettled =
-    model.apart_from(all.filter(said => said.relation != :same_file).flat_map(said => said.extras))
-  folders = Place.all.map(place => Text(place.path.trim_suffix("/")))
-  for folder in folders {
-    held = model.at(folder)
-    if not held.any(item => item.has_bytes()) or unsettled.at(folder) != held { continue }
-    for other in folders {
-      is_apart = not "{other}/".starts_with("{folder}/") and not "{folder}/".starts_with("{other}/")
-      if is_apart { expect not unsettled.has_copies(other, held) }
-    }
-  }
 }
 
 test "the findings are true, safe and complete" (steps: Steps) { check_report(Model.build(steps)) }
@@ -218,6 +253,16 @@ test "the same holds on a drive of plain files, where folders often contain each
   })))
 }
 
+// Each is a new file, or else a hard link to an earlier one.
+type LinkedSteps = List<(Place, Name, Bool, u8?)> where it.size <= 12
+
+test "the same holds on a drive where many of the names are hard links" (files: LinkedSteps) {
+  check_report(Model.build(files.map(((place, name, is_one, original)) => {
+    if original is some(choice) { return Step.link_file(choice, place, name) }
+    Step.write(place, name, if is_one { :one } else { :long })
+  })))
+}
+
 test "a drive on which a container was once missed" {
   check_report(Model.build([
     :write(:a_t, :x, :one),
@@ -226,5 +271,24 @@ test "a drive on which a container was once missed" {
     :deny(8),
     :symlink(:a_t, :y, :z),
     :copy_folder(:top, :c),
+  ]))
+}
+
+test "a kept folder has a repeat of its own, and an identical folder of hard links" {
+  check_report(Model.build([
+    :write(:c_s, :y, :long),
+    :link_file(1, :c_s, :z),
+    :write(:b, :y, :long),
+    :link_file(1, :b, :z),
+  ]))
+}
+
+test "the same, with the kept folder in a wrapper" {
+  check_report(Model.build([
+    :write(:c, :z, :one),
+    :link_file(1, :b_s, :z),
+    :link_file(1, :c, :y),
+    :write(:b_s, :y, :one),
+    :link_file(0, :a_t, :y),
   ]))
 }
