@@ -29,6 +29,7 @@ type Planner {
   contents: read Contents,
   roles: List<Role>,
   ledger: Ledger,
+  is_linked: List<Bool>,  // whether an earlier try found the entry to be only hard links
   findings: List<Finding> = [],
 }
 
@@ -90,7 +91,7 @@ fn Planner.settle_folders(edit self, containers: Containers, all_twins: Twins) {
 
   // A twin that's only hard links to the container's files wastes nothing, and isn't reported.
   if containers.find(twins, id => @remains(id)) is some(container) {
-    extras = twins.folders.filter(id => @is_separate_from(id, container))
+    extras = twins.folders.filter(id => not @is_linked[id] and @is_separate_from(id, container))
     if not extras.is_empty() { return @record(:contained, container, extras) }
   }
 
@@ -99,11 +100,33 @@ fn Planner.settle_folders(edit self, containers: Containers, all_twins: Twins) {
 
 // A container with no more than its extra's contents can be found extra later. The folder that's
 // kept in its place has all the same contents, so the earlier finding names that one instead.
-fn Planner.replace_extra_containers(edit self) {
+// Returns the extras that are then only hard links to their kept folder's files.
+fn Planner.replace_extra_containers(edit self) -> List<EntryId> {
+  var linked = List<EntryId>()
   for index in reverse 0..@findings.size {
-    if @roles[@findings[index].kept] is :extra(later) {
-      @findings[index].kept = @findings[later].kept
-    }
+    :extra(later) = @roles[@findings[index].kept] else continue
+    kept = @findings[later].kept
+    @findings[index].kept = kept
+    linked.extend(@findings[index].extras.filter(id => not @is_separate_from(id, kept)))
+  }
+
+  linked
+}
+
+// Settles all the folders. If an extra turns out to be only hard links, it starts again without
+// that one, since later choices took it to be gone.
+fn plan_folders(tree: Tree, contents: Contents) -> Planner {
+  containers = Containers.new(tree, contents)
+  candidates = folders.candidates(tree, contents)
+  var is_linked = List.filled(tree.entries.size, false)
+  loop {
+    roles = List.filled(tree.entries.size, Role.undecided)
+    var planner = Planner { tree, contents, roles, ledger: Ledger.new(tree.files), is_linked }
+    for twins in candidates { planner.settle_folders(containers, twins) }
+
+    linked = planner.replace_extra_containers()
+    if linked.is_empty() { return planner }
+    for folder in linked { is_linked[folder..tree.entries[folder].end].fill(true) }
   }
 }
 
@@ -119,12 +142,7 @@ spec fn may_precede(first: Finding, second: Finding) -> Bool {
 pub fn find(tree: Tree, contents: Contents) -> List<Finding> {
   claim every at in 1..result.size { may_precede(result[at - 1], result[at]) }
 
-  roles = List.filled(tree.entries.size, Role.undecided)
-  var planner = Planner { tree, contents, roles, ledger: Ledger.new(tree.files) }
-  containers = Containers.new(tree, contents)
-  for twins in folders.candidates(tree, contents) { planner.settle_folders(containers, twins) }
-  planner.replace_extra_containers()
-
+  var planner = plan_folders(tree, contents)
   for content, copies in contents.copies {
     if contents.is_duplicated[content] {
       planner.keep_one(:same_file, copies.filter(id => planner.remains(id)))

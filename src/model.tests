@@ -164,6 +164,18 @@ fn report() -> List<Said> {
   })
 }
 
+fn Model.without_extra_folders(self, all: [Said]) -> Model {
+  @apart_from(all.filter(said => said.relation != :same_file).flat_map(said => said.extras))
+}
+
+// An extra is more than other names for the files in the kept one.
+fn check_extras_are_separate(model: Model, all: [Said]) {
+  rest = model.without_extra_folders(all)
+  for said in all {
+    for extra in said.extras { expect not rest.has_names(said.kept, model.at(extra)) }
+  }
+}
+
 fn check_is_true(model: Model, said: Said) {
   for extra in said.extras {
     expect model.apart_from(said.extras).has_copies(said.kept, model.at(extra))
@@ -189,8 +201,7 @@ fn check_wastes(model: Model, all: [Said]) {
 // No folder that another contains is left to be listed file by file, unless it only has hard links
 // to the files of a folder that contains it.
 fn check_no_container_is_missed(model: Model, all: [Said]) {
-  unsettled =
-    model.apart_from(all.filter(said => said.relation != :same_file).flat_map(said => said.extras))
+  unsettled = model.without_extra_folders(all)
   folders = Place.all.map(place => Text(place.path.trim_suffix("/")))
   for folder in folders {
     held = model.at(folder)
@@ -220,6 +231,7 @@ fn check_no_container_is_missed(model: Model, all: [Said]) {
 fn check_report(model: Model) {
   all = report()
   for said in all { check_is_true(model, said) }
+  check_extras_are_separate(model, all)
   check_wastes(model, all)
   check_no_container_is_missed(model, all)
   expect all.map(said => (said.relation == :same_file, -said.waste)).is_sorted()

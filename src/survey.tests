@@ -226,3 +226,11 @@ test "a folder of hard links into a larger one wastes nothing" {
   file_details.make_hard_link("d/a/x", "d/b/y")
   expect found() == ["1: a/x = c/x"]
 }
+
+test "a folder of hard links isn't reported through a container that turns out to be extra" {
+  write("a/x=1 a/t/y=1")
+  io.make_folders("d/b/s")
+  file_details.make_hard_link("d/a/x", "d/b/s/y")
+  file_details.make_hard_link("d/a/x", "d/b/z")
+  expect found() == ["1: b/s has a"]  // The real copy is in a. This once had "0: a has b".
+}

@@ -34,6 +34,15 @@ for n in range(COUNT):
     os.link("links/file", f"links/{n}/name{n}")
 expect_summary("links", "Scanned 2 files in 10,001 folders: 4 B wasted in 1 finding.")
 
+# The first container of each folder of links is a real copy, which is itself extra.
+write("replaced/a/copy/y", "same")
+write("replaced/a/x", "same")
+for n in range(COUNT):
+    os.makedirs(f"replaced/b{n}/s")
+    os.link("replaced/a/x", f"replaced/b{n}/s/one{n}")
+    os.link("replaced/a/x", f"replaced/b{n}/two{n}")
+expect_summary("replaced", "Scanned 2 files in 20,003 folders: 4 B wasted in 1 finding.")
+
 # The files have the same size and the same samples, and come in pairs.
 for n in range(COUNT // 2):
     write(f"alike/{n}", "x" * 5000 + f"{n // 2:05}" + "x" * 15_475)
