@@ -5,7 +5,7 @@ import ./tree { Stamp }
 fn two_copies() -> Tree {
   time = FileTime.from_seconds(0)
   stamp = Stamp { device: 0, inode: 0, size: 0, modified: time, changed: time }
-  var drive = Tree {}
+  var drive = Tree.new()
   top = drive.add(none, "top", :folder(stamp))
   for name in ["a", "b"] {
     folder = drive.add(top, name, :folder(stamp))

@@ -3,7 +3,7 @@
 import file_details
 import io
 import unix { Metadata }
-import ./tree { EntryId, File, FileId, Kind, Problem, Stamp, Tree }
+import ./tree { EntryId, FileId, Kind, Problem, Stamp, Tree }
 
 // A tree, and the open top folders through which its entries are reached.
 pub data Drive { tree: Tree, tops: Map<EntryId, io.Folder> }
@@ -62,7 +62,7 @@ pub fn Drive.open(self, id: EntryId) -> io.File {
 }
 
 type Scanner {
-  tree: Tree = Tree {},
+  tree: Tree = Tree.new(),
   // Hard links share a stamp. The inode alone won't do, as some network disks repeat its number.
   file_ids: Map<Stamp, FileId> = Map(),
   seen_folders: Set<(Int, Int)> = Set(),  // by device and inode
@@ -74,7 +74,7 @@ fn Scanner.has_seen(self, folder: Stamp) -> Bool {
 
 fn Scanner.file_id(edit self, metadata: Metadata) -> FileId {
   id = @file_ids.get_or_insert(Stamp.of(metadata), @tree.files.size)
-  if id == @tree.files.size { @tree.files.push(File.of(metadata)) }
+  if id == @tree.files.size { @tree.add_file(metadata) }
   id
 }
 

@@ -56,7 +56,7 @@ pub data File {
   names: List<EntryId>,  // those that the scan found, in ascending order
 }
 
-pub fn File.of(metadata: Metadata) -> File {
+fn File.of(metadata: Metadata) -> File {
   is_sparse = metadata.blocks <= metadata.size / block_bytes
   space = if is_sparse { metadata.blocks * block_bytes } else { metadata.size }
   File { stamp: Stamp.of(metadata), space, links: metadata.links, names: [] }
@@ -68,7 +68,28 @@ pub fn File.name_count(self) -> Size { max(max(@links, @names.size), 1) }
 
 pub fn File.is_linked_outside(self) -> Bool { @links > @names.size }
 
-pub data Tree { entries: List<Entry> = [], files: List<File> = [] }
+pub type Tree { pub readonly entries: List<Entry>, pub readonly files: List<File> }
+  // A file's names are exactly the entries that are that file, each once.
+  claim every id, entry in @entries {
+    if entry.kind is :file(file) { file < @files.size and @files[file].names.has(id) }
+  }
+  claim every id, file in @files {
+    every name in file.names { name < @entries.size and @entries[name].kind == :file(id) }
+  }
+  claim every file in @files {
+    every at in 1..file.names.size { file.names[at - 1] < file.names[at] }
+  }
+  // A problem with a file shows under all its names.
+  claim every one in @entries {
+    every other in @entries {
+      if one.kind is :file(_) and one.kind == other.kind { one.problem == other.problem }
+    }
+  }
+
+pub fn Tree.new() -> Tree { Tree { entries: [], files: [] } }
+
+// Adds a file that has no names yet.
+pub fn Tree.add_file(edit self, metadata: Metadata) { @files.push(File.of(metadata)) }
 
 // Adds an entry. If it's a folder, add all that's below it next, and then `close` it.
 pub fn Tree.add(edit self, parent: EntryId?, take name: Text, take kind: Kind) -> EntryId {
@@ -79,19 +100,59 @@ pub fn Tree.add(edit self, parent: EntryId?, take name: Text, take kind: Kind) -
     (id, 0)
   }
 
-  if kind is :file(file) { @files[file].names.push(id) }
-  @entries.push(Entry { name, parent, top, depth, end: id + 1, kind, problem: none })
+  var problem: Problem? = none
+  if kind is :file(file) {
+    if @files[file].names.first() is some(first) { problem = @entries[first].problem }
+    @files[file].names.push(id)
+  }
+
+  @entries.push(Entry { name, parent, top, depth, end: id + 1, kind, problem })
   id
 }
 
 pub fn Tree.close(edit self, folder: EntryId) { @entries[folder].end = @entries.size }
 
+pub spec fn Tree.is_flagged(self, id: EntryId) -> Bool {
+  id < @entries.size and @entries[id].problem is not none
+}
+
+// True if each of the file's names has a problem.
+pub spec fn Tree.is_file_flagged(self, file: FileId) -> Bool {
+  every entry in @entries {
+    if entry.kind == :file(file) { entry.problem is not none }
+  }
+}
+
+// True if this is the earlier tree, with no change but for more problems.
+pub spec fn Tree.only_adds_flags_to(self, earlier: Tree) -> Bool {
+  @files == earlier.files
+    and @entries.size == earlier.entries.size
+    and every id, entry in @entries {
+      was = earlier.entries[id]
+      entry == was or was.problem is none and entry == Entry { ..was, problem: entry.problem }
+    }
+}
+
 // Records the entry's problem, unless it has one already. A file's problem goes to all its names.
 pub fn Tree.flag(edit self, id: EntryId, problem: Problem) {
+  claim @is_flagged(id) and @only_adds_flags_to(old self)
+  claim every other, entry in @entries {
+    is_same_file = entry.kind is :file(_) and entry.kind == @entries[id].kind
+    other == id or is_same_file or entry == (old @entries)[other]
+  }
+
   if @entries[id].problem is not none { return }
 
   names: List<EntryId> = if @entries[id].kind is :file(file) { @files[file].names } else { [id] }
-  for name in names { @entries[name].problem = problem }
+  for at, name in names {
+    invariant @files == old @files and @entries.size == (old @entries).size
+    invariant every other, entry in @entries {
+      was = (old @entries)[other]
+      entry == if names[..at].has(other) { Entry { ..was, problem } } else { was }
+    }
+
+    @entries[name].problem = problem
+  }
 }
 
 // Returns the file that this entry names, unless it's empty or isn't a regular file.
