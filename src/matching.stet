@@ -17,17 +17,69 @@ fn sharing<K: Key + Copy>(keyed: [(FileId, K)]) -> List<List<FileId>> {
   })
 }
 
+spec fn has_file(troubles: [Trouble], file: FileId) -> Bool {
+  any trouble in troubles { trouble.file == file }
+}
+
+// True if these troubles name each file that has failed to open or to be read, or was found
+// changed.
+pub spec fn are_all_noted(troubles: [Trouble]) -> Bool {
+  every file: FileId {
+    if reading.has_failed(file) { has_file(troubles, file) }
+  }
+}
+
 type Hashed = ok(FileId, size: Int, hash: u64) | failed(Trouble)
 
-fn hash_each(drive: Drive, files: [FileId], hash: fn(Source) -> u64 fails Trouble) -> List<Hashed> {
-  files.map(file => {
-    size = drive.tree.files[file].stamp.size
-    Hashed.ok(file, size, hash(Source.open(drive, file))) catch trouble { Hashed.failed(trouble) }
-  })
+type Extent = sample | whole_file
+
+// True if these results have a trouble for each file that has failed.
+spec fn show_all_failures(results: [Hashed]) -> Bool {
+  every file: FileId {
+    if reading.has_failed(file) {
+      any hashed in results { hashed is :failed(trouble) and trouble.file == file }
+    }
+  }
+}
+
+fn hash(drive: Drive, file: FileId, extent: Extent) -> Hashed {
+  claim every other: FileId {
+    if reading.has_failed(other) { result is :failed(trouble) and trouble.file == other }
+  }
+
+  {
+    source = Source.open(drive, file)
+    value = match extent {
+      :sample => source.sample()
+      :whole_file => source.digest()
+    }
+
+    Hashed.ok(file, drive.tree.files[file].stamp.size, value)
+  } catch trouble {
+    Hashed.failed(trouble)
+  }
+}
+
+fn hash_each(drive: Drive, files: [FileId], extent: Extent) -> List<Hashed> {
+  claim show_all_failures(result)
+
+  var results = List<Hashed>()
+  for file in files {
+    invariant show_all_failures(results)
+
+    results.push(hash(drive, file, extent))
+  }
+
+  results
 }
 
 // Returns the groups of files that may still be the same.
 fn Matches.survivors(edit self, results: [Hashed]) -> List<List<FileId>> {
+  claim @groups == old @groups and (old @troubles).is_prefix_of(@troubles)
+  claim every hashed in results {
+    if hashed is :failed(trouble) { @troubles.has(trouble) }
+  }
+
   var keyed = List<(FileId, (Int, u64))>()
   for result in results {
     match result {
@@ -52,24 +104,30 @@ spec fn are_confirmed(groups: [List<FileId>]) -> Bool {
   }
 }
 
-data Sorted { same: List<FileId> = [], different: List<FileId> = [], troubles: List<Trouble> = [] }
+data Sorted { same: List<FileId> = [], unsettled: List<FileId> = [], troubles: List<Trouble> = [] }
 
-// Compares each of the others with the leader. Fails if the trouble is the leader's own.
+// Compares each of the others with the leader. If the leader has trouble, none is settled by it.
 fn compare_with(drive: Drive, leader: FileId, others: [FileId]) -> Sorted {
-  claim if succeeds {
-    every file in result.same { were_compared(leader, file) }
+  claim every file in result.same { were_compared(leader, file) }
+  claim are_all_noted(result.troubles)
+
+  source = Source.open(drive, leader) catch trouble {
+    return Sorted { unsettled: others, troubles: [trouble] }
   }
 
-  source = Source.open(drive, leader)
   var sorted = Sorted {}
-  for file in others {
+  for at, file in others {
+    invariant are_all_noted(sorted.troubles)
+
     is_same = source.has_same_bytes(Source.open(drive, file)) catch trouble {
-      if trouble.file == leader { fail trouble }
       sorted.troubles.push(trouble)
-      continue
+      if trouble.file != leader { continue }
+
+      unsettled = sorted.same + sorted.unsettled + others[at..]
+      return Sorted { unsettled, troubles: sorted.troubles }
     }
 
-    if is_same { sorted.same.push(file) } else { sorted.different.push(file) }
+    if is_same { sorted.same.push(file) } else { sorted.unsettled.push(file) }
   }
 
   sorted
@@ -78,33 +136,37 @@ fn compare_with(drive: Drive, leader: FileId, others: [FileId]) -> Sorted {
 // Settles the first file, by finding all its copies. Returns the files that are still unsettled.
 fn Matches.settle_first(edit self, drive: Drive, files: [FileId]) -> List<FileId> {
   claim are_confirmed(@groups[(old @groups).size..]) and (old @groups).is_prefix_of(@groups)
+  claim are_all_noted(@troubles) and (old @troubles).is_prefix_of(@troubles)
 
-  sorted = compare_with(drive, files[0], files[1..]) catch trouble {
-    @troubles.push(trouble)
-    return files[1..]
-  }
-
+  sorted = compare_with(drive, files[0], files[1..])
   if not sorted.same.is_empty() { @groups.push([files[0]] + sorted.same) }
   @troubles.extend(sorted.troubles)
-  sorted.different
+  sorted.unsettled
 }
 
 // Files with the same sample are usually all the same, so one round settles them. If many are left,
 // they're split by a hash of all their bytes, so as not to compare every pair.
 fn match_group(drive: Drive, files: [FileId]) -> Matches {
   claim are_confirmed(result.groups)
+  claim are_all_noted(result.troubles)
 
   var matches = Matches {}
   rest = matches.settle_first(drive, files)
   alike: List<List<FileId>> = if rest.size > 2 {
-    matches.survivors(hash_each(drive, rest, Source.digest))
+    matches.survivors(hash_each(drive, rest, :whole_file))
   } else {
     [rest]
   }
 
   for group in take alike {
+    invariant are_all_noted(matches.troubles)
+
     var unsettled = group
-    while unsettled.size > 1 { unsettled = matches.settle_first(drive, unsettled) }
+    while unsettled.size > 1 {
+      invariant are_all_noted(matches.troubles)
+
+      unsettled = matches.settle_first(drive, unsettled)
+    }
   }
 
   matches
@@ -113,6 +175,7 @@ fn match_group(drive: Drive, files: [FileId]) -> Matches {
 // Empty files are left out, since they waste nothing.
 pub fn find_matches(drive: Drive) -> Matches {
   claim are_confirmed(result.groups)
+  claim are_all_noted(result.troubles)
 
   var sizes = List<(FileId, Int)>()
   for id, file in drive.tree.files {
@@ -122,14 +185,36 @@ pub fn find_matches(drive: Drive) -> Matches {
   // The scan's order is near to the order on the disk.
   candidates = sharing(sizes).flat_map(group => group).sorted()
   samples = cores.map(candidates.chunks(samples_per_batch).list(), batch => {
-    hash_each(drive, batch, Source.sample)
+    hash_each(drive, batch, :sample)
   })
+
+  prove every file: FileId {
+    if reading.has_failed(file) {
+      any batch in samples {
+        any hashed in batch { hashed is :failed(trouble) and trouble.file == file }
+      }
+    }
+  }
 
   var matches = Matches {}
   survivors = matches.survivors(samples.flat_map(batch => batch))
+  prove are_all_noted(matches.troubles)
   settled = cores.map(survivors, group => match_group(drive, group))
   prove every found in settled { are_confirmed(found.groups) }
-  for found in settled {
+  prove every file: FileId {
+    if reading.has_failed(file) {
+      has_file(matches.troubles, file) or any found in settled { has_file(found.troubles, file) }
+    }
+  }
+
+  for at, found in settled {
+    invariant every file: FileId {
+      if reading.has_failed(file) {
+        has_file(matches.troubles, file)
+          or any later in at..settled.size { has_file(settled[later].troubles, file) }
+      }
+    }
+
     matches.groups.extend(found.groups)
     matches.troubles.extend(found.troubles)
   }

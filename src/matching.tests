@@ -93,3 +93,18 @@ test "a failed call never joins files that have the same sample" {
 
   expect group_names(drive, matches) == expected
 }
+
+test "a failed read is reported whichever call fails after it" {
+  for name in ["a", "b", "c"] { Fs.files["d/{name}"] = copy "same".bytes }
+  drive = scan.scan(["d"])
+  first = each(0..=40)
+  Fs.failing_calls = [first]
+  troubles = find_matches(drive).troubles
+  if first == 40 { expect troubles.is_empty() }  // So no call was left out.
+
+  Fs.failing_calls = [first, each(0..10)]  // The second number counts on from the first.
+  matches = find_matches(drive)
+  expect troubles.all(trouble => matches.troubles.has(trouble))
+  intact = [0, 1, 2].filter(file => not matches.troubles.any(trouble => trouble.file == file))
+  expect matches.groups.map(group => group.size) == if intact.size > 1 { [intact.size] } else { [] }
+}

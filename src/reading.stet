@@ -16,6 +16,24 @@ fn Trouble.of(file: FileId, error: io.Error) -> Trouble {
   Trouble { file, problem: Problem.of(error.reason) }
 }
 
+// True if this file has failed to open or to be read, or was found changed.
+pub spec fn has_failed(file: FileId) -> Bool {
+  (any Source.open(_, opened) failed { opened == file })
+    or (any Source.read_at(source, _, _) failed { source.file == file })
+    or (any Source.digest(source) failed { source.file == file })
+    or (any Source.check_unchanged(source) failed { source.file == file })
+}
+
+pub spec fn nothing_has_failed() -> Bool {
+  every file: FileId { not has_failed(file) }
+}
+
+pub spec fn is_only_failure(trouble: Trouble) -> Bool {
+  every file: FileId {
+    if has_failed(file) { file == trouble.file }
+  }
+}
+
 pub type Source { pub readonly file: FileId, stamp: Stamp, handle: io.File }
 
 pub fn Source.open(drive: Drive, file: FileId) -> Source {
@@ -37,10 +55,15 @@ fn Source.read_at(self, at: Int, edit buffer: [u8]) -> Int {
 
 // Hashes the file's start, middle and end. A hash can only show that two files differ.
 pub fn Source.sample(self) -> u64 {
+  claim if succeeds { nothing_has_failed() }
+  claim if fails trouble { is_only_failure(trouble) }
+
   var hash = xxh.Xxh64.new(), buffer = [u8(0); sample_bytes]
   last = @stamp.size - sample_bytes
   places: List<Int> = if last > 0 { [0, last / 2, last] } else { [0] }
   for at in places {
+    invariant nothing_has_failed()
+
     count = @read_at(at, edit buffer)
     hash.add(buffer[..count])
   }
@@ -59,6 +82,8 @@ pub fn Source.digest(self) -> u64 {
 
 // Reads both files to their ends, or to their first difference.
 fn compare_bytes(left: Source, right: Source) -> Bool {
+  claim if succeeds { nothing_has_failed() }
+  claim if fails trouble { is_only_failure(trouble) }
   claim never uses files except [files.read]
   claim every a: List<u8> {
     every b: List<u8> {
@@ -72,6 +97,7 @@ fn compare_bytes(left: Source, right: Source) -> Bool {
   size = left.stamp.size.clamp(0, chunk_bytes - 1) + 1
   var left_chunk = List.filled(size, u8(0)), right_chunk = List.filled(size, u8(0)), at = 0
   loop {
+    invariant nothing_has_failed()
     invariant every a: List<u8> {
       every b: List<u8> {
         if io.holds(left.handle.name, a) and io.holds(right.handle.name, b) {
@@ -89,6 +115,8 @@ fn compare_bytes(left: Source, right: Source) -> Bool {
 }
 
 pub fn Source.has_same_bytes(self, other: Source) -> Bool {
+  claim if succeeds { nothing_has_failed() }
+  claim if fails trouble { is_only_failure(trouble) }
   claim never uses files except [files.read]
   claim every a: List<u8> {
     every b: List<u8> {
