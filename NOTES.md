@@ -40,6 +40,7 @@
 - A file's space is its size, or what it takes on the disk if that's less, as for a sparse file.
 - A repeated file that some program has open for writing counts as changing. Linux only tells that
   to the file's owner or root, on a local disk.
-- The report is true as of each entry's last check, which comes after all the comparisons.
+- The report is true as of each entry's last check, which comes after all the comparisons. That
+  goes by the printed path, so all that's in a named folder that was moved or replaced has changed.
 - A folder that's named twice, is inside another that's named, or is bind-mounted is scanned once.
 - Paths are quoted for a shell. One with control characters, or that isn't UTF-8, is shown as $'…'.

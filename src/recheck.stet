@@ -55,6 +55,12 @@ fn check_child(tree: Tree, contents: Contents, folder: io.Folder, id: EntryId) {
   }
 }
 
+// Returns true if the folder is the scanned one, and has the same names in it.
+fn has_same_listing(tree: Tree, folder: io.Folder, id: EntryId, stamp: Stamp) -> Bool {
+  folder.list_names() == tree.children(id).map(child => tree.entries[child].name)
+    and Stamp.of(file_details.metadata_of(folder)) == stamp
+}
+
 // Returns the problems of a folder, and of the files and links that are directly in it.
 fn check_folder(
   drive: Drive,
@@ -63,25 +69,22 @@ fn check_folder(
   stamp: Stamp,
 ) -> List<(EntryId, Problem)> {
   tree = drive.tree
-  children = tree.children(id)
-  leaves = children.filter(child => contents.of_entry[child] is not none)
-  scan.with_folder(drive.top_of(id), tree.path_below_top(id), folder => {
-    var problems = List<(EntryId, Problem)>()
+  leaves = tree.children(id).filter(child => contents.of_entry[child] is not none)
+  var problems = List<(EntryId, Problem)>()
+  {
+    folder = drive.reopen_folder(id)
     for leaf in leaves {
       check_child(tree, contents, folder, leaf) catch e {
         problems.push((leaf, Problem.of(e.reason)))
       }
     }
 
-    has_same_names = folder.list_names() == children.map(child => tree.entries[child].name)
-    if not has_same_names or Stamp.of(file_details.metadata_of(folder)) != stamp {
-      problems.push((id, :changed))
-    }
-
-    problems
-  }) catch e {
-    ([id] + leaves).map(lost => (lost, Problem.of(e.reason)))
+    if not has_same_listing(tree, folder, id, stamp) { problems.push((id, :changed)) }
+  } catch e {
+    for lost in [id] + leaves { problems.push((lost, Problem.of(e.reason))) }
   }
+
+  problems
 }
 
 pub fn find_problems(drive: Drive, contents: Contents) -> List<(EntryId, Problem)> {

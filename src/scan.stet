@@ -5,11 +5,14 @@ import io
 import unix { Metadata }
 import ./tree { EntryId, FileId, Kind, Problem, Stamp, Tree }
 
-// A tree, and the open top folders through which its entries are reached.
-pub data Drive { tree: Tree, tops: Map<EntryId, io.Folder> }
+// A folder that the user named, and the one that its path led to at the scan.
+data Top { path: Path, folder: io.Folder }
 
-// Returns the open folder from which `Tree.path_below_top` leads to this entry.
-pub fn Drive.top_of(self, id: EntryId) -> read io.Folder {
+// A tree, and the top folders through which its entries are reached.
+pub type Drive { pub tree: Tree, tops: Map<EntryId, Top> }
+
+// Returns the folder from which `Tree.path_below_top` leads to this entry.
+fn Drive.top_of(self, id: EntryId) -> read Top {
   @tops.get(@tree.entries[id].top) else panic("the scan keeps each top folder open")
 }
 
@@ -49,7 +52,7 @@ fn approach<T: Owned>(top: io.Folder, path: Str, f: fn(io.Folder, Str) -> T fail
 }
 
 // Calls `f` with the folder at `path` below `top`, or with `top` itself if the path is empty.
-pub fn with_folder<T: Owned>(top: io.Folder, path: Str, f: fn(io.Folder) -> T fails io.Error) -> T {
+fn with_folder<T: Owned>(top: io.Folder, path: Str, f: fn(io.Folder) -> T fails io.Error) -> T {
   if path.is_empty() {
     f(top)
   } else {
@@ -58,7 +61,15 @@ pub fn with_folder<T: Owned>(top: io.Folder, path: Str, f: fn(io.Folder) -> T fa
 }
 
 pub fn Drive.open(self, id: EntryId) -> io.File {
-  approach(@top_of(id), @tree.path_below_top(id), (near, rest) => near.open(rest))
+  approach(@top_of(id).folder, @tree.path_below_top(id), (near, rest) => near.open(rest))
+}
+
+// Opens the folder that this entry's path leads to now. It starts from the path that the user gave,
+// as they will when they act on the report, since the top may have been moved or replaced.
+pub fn Drive.reopen_folder(self, id: EntryId) -> io.Folder {
+  top = io.Folder.open_to_read(@top_of(id).path)
+  path = @tree.path_below_top(id)
+  if path.is_empty() { top } else { approach(top, path, (near, rest) => near.subfolder(rest)) }
 }
 
 type Scanner {
@@ -140,7 +151,7 @@ fn outermost_first(paths: [Path]) -> List<Path> {
 
 // Fails only if one of `paths` can't be opened. A problem below them is recorded in the tree.
 pub fn scan(paths: [Path]) -> Drive {
-  var scanner = Scanner {}, tops = Map<EntryId, io.Folder>()
+  var scanner = Scanner {}, tops = Map<EntryId, Top>()
   for path in outermost_first(paths) {
     top = io.Folder.open_to_read(path)
     stamp = Stamp.of(file_details.metadata_of(top))
@@ -148,7 +159,7 @@ pub fn scan(paths: [Path]) -> Drive {
 
     id = scanner.tree.add(none, path.display(), :folder(stamp))
     scanner.walk(top, id, stamp)
-    tops[id] = top
+    tops[id] = Top { path, folder: top }
   }
 
   Drive { tree: take scanner.tree, tops }

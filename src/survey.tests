@@ -16,8 +16,8 @@ fn write(files: Str) {
 fn found() -> List<Text> { outline(survey(["d"])) }
 
 // Like `found`, with a change that comes after all the files were compared.
-fn found_after(change: fn()) -> List<Text> {
-  drive = scan.scan(["d"])
+fn found_after(change: fn(), paths: [Path] = ["d"]) -> List<Text> {
+  drive = scan.scan(paths)
   matches = matching.find_matches(drive)
   _ = tasks.sleep(1s)
   change()
@@ -199,6 +199,25 @@ test "a kept copy that changes after the comparison doesn't count" {
   write("a/x=1 a/s/y=22 a/own=4444 b/x=1 b/s/y=22")
   change: Change = each(:rewrite, :rewrite_and_set_time_back, :remove, :move_folder, :deny)
   expect found_after(() => change.make("d/a/s")) == ["1: a/x = b/x"]
+}
+
+test "nothing is extra in a named folder whose path has come to lead elsewhere" {
+  write("a/x=1 backups/b/x=1")
+  file_details.make_symlink("backups/b", "d/latest")
+  is_link = each(false, true)
+  paths: List<Path> = ["d/a", if is_link { "d/latest" } else { "d/backups/b" }]
+  expect found_after(() => {}, paths).size == 1
+
+  moved: Path = if is_link { "d/latest" } else { each("d/backups", "d/backups/b") }
+  is_replaced = each(true, false)
+  rotated = found_after(paths: paths, change: () => {
+    io.rename(moved, "d/old")
+    if is_replaced {
+      write(if is_link { "latest/x=2" } else { "backups/b/x=2" })
+    }
+  })
+
+  expect rotated.is_empty()
 }
 
 test "an unreadable file counts even if it's empty or a hard link" {

@@ -62,6 +62,16 @@ END
 exec 7>&-
 grep -q '^dupfolders: busy/b/log: changed during the scan' err
 
+# A named folder is rechecked by its path, which may be a link.
+ln -s deep2 alias
+expect_report 0 deep alias <<'END'
+4 B wasted: identical folders (1 file each)
+  keep   deep
+  extra  alias
+
+Scanned 2 files in 62 folders: 4 B wasted in 1 finding.
+END
+
 code=0
 "$PROGRAM" odd > /dev/full 2> err || code=$?
 [ "$code" = 3 ]
