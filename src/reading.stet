@@ -126,6 +126,14 @@ pub fn Source.has_same_bytes(self, other: Source) -> Bool {
     }
   }
 
+  // An answer counts only if both files were still the scanned versions after the comparison.
+  claim if succeeds {
+    after compare_bytes returned _ {
+      (any Source.check_unchanged(checked) returned _ { checked.file == @file })
+        and (any Source.check_unchanged(checked) returned _ { checked.file == other.file })
+    }
+  }
+
   is_same = compare_bytes(self, other)
   @check_unchanged()
   other.check_unchanged()

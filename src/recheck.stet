@@ -61,6 +61,22 @@ fn has_same_listing(tree: Tree, folder: io.Folder, id: EntryId, stamp: Stamp) ->
     and Stamp.of(file_details.metadata_of(folder)) == stamp
 }
 
+// True if this entry has failed its last check.
+pub spec fn has_failed(id: EntryId) -> Bool {
+  (any check_child(_, _, _, checked) failed { checked == id })
+    or (any Drive.reopen_folder(_, checked) failed { checked == id })
+    or (any has_same_listing(_, _, checked, _) failed { checked == id })
+    or (any has_same_listing(_, _, checked, _) returned false { checked == id })
+}
+
+spec fn are_all_noted(problems: [(EntryId, Problem)]) -> Bool {
+  every id: EntryId {
+    if has_failed(id) {
+      any problem in problems { problem.0 == id }
+    }
+  }
+}
+
 // Returns the problems of a folder, and of the files and links that are directly in it.
 fn check_folder(
   drive: Drive,
@@ -68,12 +84,16 @@ fn check_folder(
   id: EntryId,
   stamp: Stamp,
 ) -> List<(EntryId, Problem)> {
+  claim are_all_noted(result)
+
   tree = drive.tree
   leaves = tree.children(id).filter(child => contents.of_entry[child] is not none)
   var problems = List<(EntryId, Problem)>()
   {
     folder = drive.reopen_folder(id)
     for leaf in leaves {
+      invariant are_all_noted(problems)
+
       check_child(tree, contents, folder, leaf) catch e {
         problems.push((leaf, Problem.of(e.reason)))
       }
@@ -81,13 +101,20 @@ fn check_folder(
 
     if not has_same_listing(tree, folder, id, stamp) { problems.push((id, :changed)) }
   } catch e {
-    for lost in [id] + leaves { problems.push((lost, Problem.of(e.reason))) }
+    problems.push((id, Problem.of(e.reason)))
+    for leaf in leaves {
+      invariant are_all_noted(problems)
+
+      problems.push((leaf, Problem.of(e.reason)))
+    }
   }
 
   problems
 }
 
 pub fn find_problems(drive: Drive, contents: Contents) -> List<(EntryId, Problem)> {
+  claim are_all_noted(result)
+
   var folders = List<(EntryId, Stamp)>()
   for id, entry in drive.tree.entries {
     if entry.kind is :folder(stamp) and entry.problem is none { folders.push((id, stamp)) }
