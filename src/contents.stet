@@ -1,6 +1,6 @@
 // Numbers the distinct contents on the drive, so that two entries hold the same thing exactly when
 // they have the same number.
-import ./tree { EntryId, FileId, Tree }
+import ./tree { Entry, EntryId, FileId, Tree }
 
 pub type ContentId = Size
 
@@ -13,29 +13,100 @@ pub data Contents {
   is_duplicated: List<Bool> = [],    // for each content, whether separate files have those bytes
 }
 
-// Each of `groups` lists files that have the same bytes.
-pub fn Contents.of(tree: Tree, groups: [List<FileId>]) -> Contents {
-  var like = List.filled_by(tree.files.size, file => file)
+// True if the file is the leader, or is in a group that starts with it.
+pub spec fn is_led_by(groups: [List<FileId>], leader: FileId, file: FileId) -> Bool {
+  file == leader or any group in groups { group.has(file) and group[0] == leader }
+}
+
+// True if neither entry has a problem, and they're links with one target, empty files with one
+// name, or files that have one leader.
+pub spec fn are_alike(tree: Tree, groups: [List<FileId>], one: Entry, other: Entry) -> Bool {
+  one.problem is none and other.problem is none and match (one.kind, other.kind) {
+    (:link(a), :link(b)) => a == b
+    (:file(a), :file(b)) if tree.is_empty_file(a) or tree.is_empty_file(b) =>
+      tree.is_empty_file(a) and tree.is_empty_file(b) and one.name == other.name
+    (:file(a), :file(b)) => any leader: FileId {
+      is_led_by(groups, leader, a) and is_led_by(groups, leader, b)
+    }
+    else => false
+  }
+}
+
+// Returns, for each file, the first of its group, or the file itself if it's in none.
+fn leaders(file_count: Size, groups: [List<FileId>]) -> List<FileId> {
+  claim result.size == file_count
+  claim every file, leader in result { is_led_by(groups, leader, file) }
+
+  var like = List<FileId>.filled_by(file_count, file => file)
   for group in groups {
-    for file in group { like[file] = group[0] }
+    invariant every file, leader in like { is_led_by(groups, leader, file) }
+
+    for file in group {
+      invariant every other, leader in like { is_led_by(groups, leader, other) }
+
+      like[file] = group[0]
+    }
   }
 
+  like
+}
+
+fn content_of(tree: Tree, like: [FileId], entry: Entry) -> Content? {
+  match entry.kind {
+    _ if entry.problem is not none => none
+    :file(file) if tree.files[file].stamp.size == 0 => :empty_file(entry.name)
+    :file(file) => :bytes(like[file])
+    :link(target) => :link(target)
+    :folder(_) | :other => none
+  }
+}
+
+// Each of `groups` lists files that have the same bytes.
+pub fn Contents.of(tree: Tree, groups: [List<FileId>]) -> Contents {
+  claim result.of_entry.size == tree.entries.size
+
+  // An entry has a number exactly when it's a file or a link that had no problem.
+  claim every id, entry in tree.entries {
+    (result.of_entry[id] is not none)
+      == (entry.problem is none and entry.kind is :file(_) | :link(_))
+  }
+
+  // Two entries have the same number only if they're alike.
+  claim every a, one in tree.entries {
+    every b, other in tree.entries {
+      if result.of_entry[a] is not none and result.of_entry[a] == result.of_entry[b] {
+        are_alike(tree, groups, one, other)
+      }
+    }
+  }
+
+  like = leaders(tree.files.size, groups)
   var contents = Contents {}, ids = Map<Content, ContentId>()
+  spec var numbered = List<Content>()
   for id, entry in tree.entries {
-    content: Content? = match entry.kind {
-      _ if entry.problem is not none => none
-      :file(file) if tree.files[file].stamp.size == 0 => :empty_file(entry.name)
-      :file(file) => :bytes(like[file])
-      :link(target) => :link(target)
-      :folder(_) | :other => none
+    invariant contents.of_entry.size == id and numbered.size == contents.copies.size
+    invariant every known, at in ids { at < numbered.size and numbered[at] == known }
+    invariant every done, number in contents.of_entry {
+      match number {
+        some(at) =>
+          at < numbered.size and content_of(tree, like, tree.entries[done]) == numbered[at]
+        none => content_of(tree, like, tree.entries[done]) is none
+      }
     }
 
-    number = content.map(known => ids.get_or_insert(known, contents.copies.size))
-    contents.of_entry.push(number)
-    if number is some(at) {
-      contents.copies.grow_to(max(at + 1, contents.copies.size), [])
-      contents.copies[at].push(id)
+    content = content_of(tree, like, entry) else {
+      contents.of_entry.push(none)
+      continue
     }
+
+    number = ids.get_or_insert(content, contents.copies.size)
+    if number == contents.copies.size {
+      contents.copies.push([])
+      spec numbered = numbered + [content]
+    }
+
+    contents.of_entry.push(number)
+    contents.copies[number].push(id)
   }
 
   contents.is_duplicated = contents.copies.map(copies => {

@@ -155,6 +155,10 @@ pub fn Tree.flag(edit self, id: EntryId, problem: Problem) {
   }
 }
 
+pub spec fn Tree.is_empty_file(self, file: FileId) -> Bool {
+  @files.get(file) is some(found) and found.stamp.size == 0
+}
+
 // Returns the file that this entry names, unless it's empty or isn't a regular file.
 pub fn Tree.file_with_bytes(self, id: EntryId) -> FileId? {
   if @entries[id].kind is :file(file) and @files[file].stamp.size > 0 { file } else { none }
