@@ -1,8 +1,9 @@
 // A last check that the findings are safe to act on. It shares no logic with the search for them.
-import ./contents { Contents }
+import ./contents { ContentId, Contents }
+import ./findings { Finding }
 import ./tree { EntryId, Tree }
 
-spec fn is_removed(tree: Tree, extras: [EntryId], id: EntryId) -> Bool {
+pub spec fn is_removed(tree: Tree, extras: [EntryId], id: EntryId) -> Bool {
   any extra in extras { extra <= id < tree.entries[extra].end }
 }
 
@@ -35,6 +36,55 @@ pub spec fn are_apart(tree: Tree, extras: [EntryId]) -> Bool {
   }
 }
 
+// Everything in the extras has a copy in the kept entry, and not just in an extra below that.
+pub spec fn kept_has_copies(tree: Tree, contents: Contents, finding: Finding) -> Bool {
+  every id in 0..tree.entries.size {
+    if contents.of_entry[id] is not none and is_removed(tree, finding.extras, id) {
+      any other in finding.kept..tree.entries[finding.kept].end {
+        contents.of_entry[other] == contents.of_entry[id]
+          and not is_removed(tree, finding.extras, other)
+      }
+    }
+  }
+}
+
+// The entries at this offset from `a` and from `b` have the same content, name and place, and no
+// problem. The names of `a` and `b` themselves may differ.
+spec fn match_at(tree: Tree, contents: Contents, a: EntryId, b: EntryId, offset: Int) -> Bool {
+  one = tree.entries[a + offset]
+  other = tree.entries[b + offset]
+  content = contents.of_entry[a + offset]
+  are_folders = one.kind is :folder(_) and other.kind is :folder(_)
+  have_one_parent = one.parent is some(p) and other.parent is some(q) and p - a == q - b
+  one.problem is none
+    and other.problem is none
+    and content == contents.of_entry[b + offset]
+    and (content is not none or are_folders)
+    and (offset == 0 or (one.name == other.name and have_one_parent))
+}
+
+spec fn are_identical(tree: Tree, contents: Contents, a: EntryId, b: EntryId) -> Bool {
+  one = tree.entries.get(a) else return false
+  other = tree.entries.get(b) else return false
+  one.end - a == other.end - b
+    and every offset in 0..one.end - a { match_at(tree, contents, a, b, offset) }
+}
+
+spec fn has_right_kind(tree: Tree, finding: Finding, id: EntryId) -> Bool {
+  entry = tree.entries.get(id) else return false
+  if finding.relation is :same_file { entry.kind is :file(_) } else { entry.kind is :folder(_) }
+}
+
+// The finding's entries are what its heading calls them. Its extras are always identical to each
+// other, and unless they're only contained in the kept entry, to that too.
+spec fn fits_heading(tree: Tree, contents: Contents, finding: Finding) -> Bool {
+  first = finding.extras.first() else return false
+  model = if finding.relation is :contained { first } else { finding.kept }
+  has_right_kind(tree, finding, finding.kept) and every extra in finding.extras {
+    has_right_kind(tree, finding, extra) and are_identical(tree, contents, model, extra)
+  }
+}
+
 // Returns whether each entry is at or below one of `extras`.
 fn mark_removed(tree: Tree, extras: [EntryId]) -> List<Bool> {
   claim result.size == tree.entries.size
@@ -47,7 +97,7 @@ fn mark_removed(tree: Tree, extras: [EntryId]) -> List<Bool> {
 }
 
 // `extras` have to be in ascending order.
-pub fn is_safe(tree: Tree, contents: Contents, extras: [EntryId]) -> Bool {
+fn is_safe(tree: Tree, contents: Contents, extras: [EntryId]) -> Bool {
   require contents.of_entry.size == tree.entries.size
   claim if result { are_apart(tree, extras) }
   claim if result { are_all_known(tree, contents, extras) }
@@ -85,4 +135,115 @@ pub fn is_safe(tree: Tree, contents: Contents, extras: [EntryId]) -> Bool {
   }
 
   true
+}
+
+fn has_copies(tree: Tree, contents: Contents, finding: Finding) -> Bool {
+  require contents.of_entry.size == tree.entries.size and finding.kept < tree.entries.size
+  claim if result { kept_has_copies(tree, contents, finding) }
+
+  var removed = Set<EntryId>(), needed = Set<ContentId>()
+  for at, extra in finding.extras {
+    invariant every id in 0..tree.entries.size {
+      if is_removed(tree, finding.extras[..at], id) { removed.has(id) }
+    }
+
+    invariant every id in removed {
+      contents.of_entry.get(id) is some(held)
+        and (held is none or held is some(content) and needed.has(content))
+    }
+
+    for id in extra..tree.entries[extra].end {
+      invariant every done in 0..tree.entries.size {
+        if is_removed(tree, finding.extras[..at], done) or extra <= done < id { removed.has(done) }
+      }
+
+      invariant every done in removed {
+        contents.of_entry.get(done) is some(held)
+          and (held is none or held is some(content) and needed.has(content))
+      }
+
+      removed.add(id)
+      if contents.of_entry[id] is some(content) { needed.add(content) }
+    }
+  }
+
+  needed.all(content => {
+    tree.within(finding.kept, contents.copies[content]).any(id => {
+      tree.holds(finding.kept, id) and contents.of_entry[id] == content and not removed.has(id)
+    })
+  })
+}
+
+fn is_identical(tree: Tree, contents: Contents, a: EntryId, b: EntryId) -> Bool {
+  require contents.of_entry.size == tree.entries.size
+  claim if result { are_identical(tree, contents, a, b) }
+
+  count = tree.entries[a].end - a
+  if tree.entries[b].end - b != count { return false }
+
+  for offset in 0..count {
+    one = tree.entries[a + offset]
+    other = tree.entries[b + offset]
+    content = contents.of_entry[a + offset]
+    if one.problem is not none or other.problem is not none { return false }
+    if content != contents.of_entry[b + offset] { return false }
+    if content is none and not (one.kind is :folder(_) and other.kind is :folder(_)) {
+      return false
+    }
+
+    if offset == 0 { continue }
+
+    (some(one_parent), some(other_parent)) = (one.parent, other.parent) else return false
+    if one.name != other.name or one_parent - a != other_parent - b { return false }
+  }
+
+  true
+}
+
+fn is_right_kind(tree: Tree, finding: Finding, id: EntryId) -> Bool {
+  kind = tree.entries[id].kind
+  if finding.relation.is_of_files { kind is :file(_) } else { kind is :folder(_) }
+}
+
+fn is_true(tree: Tree, contents: Contents, finding: Finding) -> Bool {
+  require contents.of_entry.size == tree.entries.size
+  claim if result { kept_has_copies(tree, contents, finding) }
+  claim if result { fits_heading(tree, contents, finding) }
+
+  first = finding.extras.first() else return false
+  model = if finding.relation is :contained { first } else { finding.kept }
+  is_right_kind(tree, finding, finding.kept)
+    and finding.extras.all(extra => is_right_kind(tree, finding, extra))
+    and finding.extras.all(extra => is_identical(tree, contents, model, extra))
+    and has_copies(tree, contents, finding)
+}
+
+// Returns all the findings' extras, in ascending order.
+pub fn extras_of(found: [Finding]) -> List<EntryId> {
+  claim is_permutation(result, found.flat_map(finding => finding.extras))
+
+  found.flat_map(finding => finding.extras).sorted()
+}
+
+// All that the audit checks.
+pub spec fn are_sound(tree: Tree, contents: Contents, found: [Finding], extras: [EntryId]) -> Bool {
+  are_apart(tree, extras)
+    and are_all_known(tree, contents, extras)
+    and lose_nothing(tree, contents, extras)
+    and every finding in found {
+      finding.kept < tree.entries.size
+        and not is_removed(tree, extras, finding.kept)
+        and kept_has_copies(tree, contents, finding)
+        and fits_heading(tree, contents, finding)
+    }
+}
+
+pub fn passes(tree: Tree, contents: Contents, found: [Finding]) -> Bool {
+  require contents.of_entry.size == tree.entries.size
+  claim if result { are_sound(tree, contents, found, extras_of(found)) }
+
+  extras = extras_of(found)
+  removed = mark_removed(tree, extras)
+  is_safe(tree, contents, extras)
+    and found.all(finding => not removed[finding.kept] and is_true(tree, contents, finding))
 }

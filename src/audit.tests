@@ -1,4 +1,5 @@
 import system { FileTime }
+import ./findings { Relation }
 import ./tree { Stamp }
 
 // The entries are the top (0), a (1), a/link (2), b (3), b/link (4) and a pipe (5).
@@ -18,17 +19,91 @@ fn two_copies() -> Tree {
   drive
 }
 
-fn passes(drive: Tree, extras: [EntryId]) -> Bool { is_safe(drive, Contents.of(drive, []), extras) }
+fn may_go(drive: Tree, extras: [EntryId]) -> Bool { is_safe(drive, Contents.of(drive, []), extras) }
 
 test "either copy may go, but not both, and nothing may go twice or uncompared" {
   drive = two_copies()
-  expect passes(drive, [1]) and passes(drive, [3]) and passes(drive, [4])
-  expect not passes(drive, [1, 3]) and not passes(drive, [1, 4]) and not passes(drive, [0])
-  expect not passes(drive, [1, 2]) and not passes(drive, [1, 1]) and not passes(drive, [5])
+  expect may_go(drive, [1]) and may_go(drive, [3]) and may_go(drive, [4])
+  expect not may_go(drive, [1, 3]) and not may_go(drive, [1, 4]) and not may_go(drive, [0])
+  expect not may_go(drive, [1, 2]) and not may_go(drive, [1, 1]) and not may_go(drive, [5])
 }
 
 test "a copy may not go if it, or the only other copy, has a problem" {
   var drive = two_copies()
   drive.flag(each(1, 2, 4), :changed)
-  expect not passes(drive, [1])
+  expect not may_go(drive, [1])
+}
+
+// Builds a tree from words. `a(` opens a folder, `)` closes it, `x=1` is a link, and `p` is a pipe.
+fn tree_of(words: Str) -> Tree {
+  time = FileTime.from_seconds(0)
+  stamp = Stamp { device: 0, inode: 0, size: 0, modified: time, changed: time }
+  var drive = Tree.new(), open = List<EntryId>()
+  for word in "top( {words} )".words() {
+    parent = open.last()
+    if word == ")" {
+      drive.close(open.pop() else panic("the brackets match"))
+    } else if word.strip_suffix("(") is some(name) {
+      open.push(drive.add(parent, name, :folder(stamp)))
+    } else if word.cut('=') is (name, some(target)) {
+      _ = drive.add(parent, name, :link(copy target.bytes))
+    } else {
+      _ = drive.add(parent, word, :other)
+    }
+  }
+
+  drive
+}
+
+// Audits findings that are each a relation, and then the paths of the kept entry and the extras.
+fn accepts(words: Str, said: [(Relation, Str)]) -> Bool {
+  drive = tree_of(words)
+  all_paths = List.filled_by(drive.entries.size, id => drive.path_below_top(id))
+  found = said.map(((relation, paths)) => {
+    ids: List<EntryId> = paths.words().map(path => all_paths.find(path) else panic("no such entry"))
+    Finding { relation, kept: ids[0], extras: ids[1..], waste: 0, has_hard_links: false }
+  })
+
+  passes(drive, Contents.of(drive, []), found)
+}
+
+test "the copies have to be in the kept folder, and not just somewhere" {
+  words = "a( x=1 y=2 ) b( v=1 s( w=2 ) ) c( x=1 ) d( y=2 )"
+  expect accepts(words, [(:contained, "b a")]) and accepts(words, [(:contained, "a b")])
+  expect not accepts(words, [(:contained, each("c a", "d a", "b/s a"))])
+}
+
+test "a folder's own files aren't its copies in the folder above it" {
+  expect accepts("a( s( x=1 ) y=1 )", [(:contained, "a a/s")])
+  expect not accepts("a( s( x=1 ) t( x=1 ) ) y=1", [(:contained, each("a a/s a/t", "a/s a/s"))])
+}
+
+test "folders that are called identical have the same names, places and contents" {
+  expect accepts("a( s( x=1 ) y=2 ) b( s( x=1 ) y=2 )", [(:same_folder, "a b")])
+
+  // Each of these is contained in a, and no more.
+  inside = each(
+    "s( z=1 ) y=2",
+    "t( x=1 ) y=2",
+    "s( x=2 ) y=1",
+    "s( x=1 y=2 )",
+    "s( x=1 )",
+    "s( x=1 ) y=2 z( )",
+  )
+  words = "a( s( x=1 ) y=2 ) b( {inside} ) c( s( x=1 ) y=2 )"
+  expect accepts(words, [(:contained, "a b")])
+  expect not accepts(words, [(:same_folder, each("a b", "a c b"))])
+  expect not accepts(words, [(:contained, "a b c")])  // Its heading would call b and c identical.
+}
+
+test "a pipe isn't identical to an empty folder" {
+  expect not accepts("a( p x=1 ) b( p( ) x=1 )", [(:same_folder, "a b")])
+}
+
+test "a kept entry isn't extra in another finding, and a heading fits its entries" {
+  words = "a( x=1 ) b( x=1 ) c( x=1 )"
+  expect accepts(words, [(:same_folder, "a b"), (:same_folder, "a c")])
+  expect not accepts(words, [(:same_folder, "a b"), (:same_folder, "b c")])
+  expect not accepts(words, [(:same_file, "a b")])
+  expect not accepts(words, [(:same_folder, each("a/x b/x", "a"))])
 }

@@ -8,20 +8,12 @@ import ./recheck
 import ./scan { Drive }
 import ./tree { EntryId, FileId, Tree }
 
-fn extras_of(found: [Finding]) -> List<EntryId> {
-  found.flat_map(finding => finding.extras).sorted()
-}
-
 // People delete what the report calls extra, so it's better to print nothing than a wrong one.
 fn audited_findings(tree: Tree, contents: Contents) -> List<Finding> {
-  claim audit.are_apart(tree, extras_of(result))
-  claim audit.are_all_known(tree, contents, extras_of(result))
-  claim audit.lose_nothing(tree, contents, extras_of(result))
+  claim audit.are_sound(tree, contents, result, audit.extras_of(result))
 
   found = findings.find(tree, contents)
-  if not audit.is_safe(tree, contents, extras_of(found)) {
-    panic("the findings aren't safe to act on")
-  }
+  if not audit.passes(tree, contents, found) { panic("the findings aren't safe to act on") }
 
   found
 }

@@ -69,6 +69,7 @@ pub fn File.name_count(self) -> Size { max(max(@links, @names.size), 1) }
 pub fn File.is_linked_outside(self) -> Bool { @links > @names.size }
 
 pub type Tree { pub readonly entries: List<Entry>, pub readonly files: List<File> }
+  claim every id, entry in @entries { id < entry.end <= @entries.size }
   // A file's names are exactly the entries that are that file, each once.
   claim every id, entry in @entries {
     if entry.kind is :file(file) { file < @files.size and @files[file].names.has(id) }
