@@ -3,7 +3,7 @@
 import ./containers { Containers }
 import ./contents { Contents }
 import ./folders { Twins }
-import ./ledger { Ledger }
+import ./ledger
 import ./tree { EntryId, Tree }
 
 // How each extra entry relates to the kept one.
@@ -21,16 +21,18 @@ pub data Finding {
   has_hard_links: Bool,  // some extra file has another name
 }
 
-// What the findings so far say of an entry, or of a folder above it.
-type Role = undecided | kept | extra(finding: Size)
+// A finding whose waste isn't known yet.
+data Choice { relation: Relation, kept: EntryId, extras: List<EntryId> }
+
+// What the choices so far say of an entry, or of a folder above it.
+type Role = undecided | kept | extra(choice: Size)
 
 type Planner {
   tree: read Tree,
   contents: read Contents,
   roles: List<Role>,
-  ledger: Ledger,
   is_linked: List<Bool>,  // whether an earlier try found the entry to be only hard links
-  findings: List<Finding> = [],
+  choices: List<Choice> = [],
 }
 
 fn Planner.remains(self, id: EntryId) -> Bool { @roles[id] is not :extra(_) }
@@ -63,18 +65,11 @@ fn Planner.record(edit self, relation: Relation, kept: EntryId, take extras: Lis
     }
   }
 
-  freed_before = @ledger.freed
-  var has_hard_links = false
   for extra in extras {
-    @roles[extra..@tree.entries[extra].end].fill(:extra(@findings.size))
-    for file in @tree.files_at(extra) {
-      @ledger.remove_name(file)
-      if @tree.files[file].name_count() > 1 { has_hard_links = true }
-    }
+    @roles[extra..@tree.entries[extra].end].fill(:extra(@choices.size))
   }
 
-  waste = @ledger.freed - freed_before
-  @findings.push(Finding { relation, kept, extras, waste, has_hard_links })
+  @choices.push(Choice { relation, kept, extras })
 }
 
 // Keeps one of these identical entries, and calls the others extra.
@@ -103,11 +98,11 @@ fn Planner.settle_folders(edit self, containers: Containers, all_twins: Twins) {
 // Returns the extras that are then only hard links to their kept folder's files.
 fn Planner.replace_extra_containers(edit self) -> List<EntryId> {
   var linked = List<EntryId>()
-  for index in reverse 0..@findings.size {
-    :extra(later) = @roles[@findings[index].kept] else continue
-    kept = @findings[later].kept
-    @findings[index].kept = kept
-    linked.extend(@findings[index].extras.filter(id => not @is_separate_from(id, kept)))
+  for index in reverse 0..@choices.size {
+    :extra(later) = @roles[@choices[index].kept] else continue
+    kept = @choices[later].kept
+    @choices[index].kept = kept
+    linked.extend(@choices[index].extras.filter(id => not @is_separate_from(id, kept)))
   }
 
   linked
@@ -121,13 +116,68 @@ fn plan_folders(tree: Tree, contents: Contents) -> Planner {
   var is_linked = List.filled(tree.entries.size, false)
   loop {
     roles = List.filled(tree.entries.size, Role.undecided)
-    var planner = Planner { tree, contents, roles, ledger: Ledger.new(tree.files), is_linked }
+    var planner = Planner { tree, contents, roles, is_linked }
     for twins in candidates { planner.settle_folders(containers, twins) }
 
     linked = planner.replace_extra_containers()
     if linked.is_empty() { return planner }
     for folder in linked { is_linked[folder..tree.entries[folder].end].fill(true) }
   }
+}
+
+// Returns the choices of folders and then of files, in the order in which they were made.
+fn choose(tree: Tree, contents: Contents) -> List<Choice> {
+  var planner = plan_folders(tree, contents)
+  for content, copies in contents.copies {
+    if contents.is_duplicated[content] {
+      planner.keep_one(:same_file, copies.filter(id => planner.remains(id)))
+    }
+  }
+
+  take planner.choices
+}
+
+spec fn removals_of(found: [Finding]) -> [ledger.Removal] { found.map(finding => finding.extras) }
+
+// Each finding's waste is what removing its extras frees, after those of the findings before it.
+spec fn have_wastes_in_turn(tree: Tree, found: [Finding]) -> Bool {
+  every turn, finding in found {
+    finding.waste == ledger.freed_in_turn(tree, removals_of(found), turn)
+  }
+}
+
+// The wastes are right for some order of removal, and add up to what removing all extras frees.
+pub spec fn have_true_wastes(tree: Tree, found: [Finding]) -> Bool {
+  found.sum(finding => finding.waste) == ledger.freed_by_all(tree, removals_of(found))
+    and any order: List<Finding> {
+      is_permutation(found, order) and have_wastes_in_turn(tree, order)
+    }
+}
+
+fn has_hard_links(tree: Tree, extras: [EntryId]) -> Bool {
+  extras.any(extra => tree.files_at(extra).any(file => tree.files[file].name_count() > 1))
+}
+
+fn with_wastes(tree: Tree, choices: [Choice]) -> List<Finding> {
+  claim have_wastes_in_turn(tree, result)
+  claim result.sum(finding => finding.waste) == ledger.freed_by_all(tree, removals_of(result))
+
+  removals = choices.map(choice => choice.extras)
+  wastes = ledger.wastes(tree, removals)
+  found = List.filled_by(choices.size, turn => {
+    Choice { relation, kept, extras } = choices[turn]
+    Finding {
+      relation,
+      kept,
+      extras,
+      waste: wastes[turn],
+      has_hard_links: has_hard_links(tree, extras),
+    }
+  })
+
+  prove removals_of(found) == removals
+  prove found.map(each => each.waste) == wastes
+  found
 }
 
 spec fn may_precede(first: Finding, second: Finding) -> Bool {
@@ -138,18 +188,18 @@ spec fn may_precede(first: Finding, second: Finding) -> Bool {
   }
 }
 
+pub spec fn are_in_order(found: [Finding]) -> Bool {
+  every at in 1..found.size { may_precede(found[at - 1], found[at]) }
+}
+
 // Returns the findings in the report's order.
 pub fn find(tree: Tree, contents: Contents) -> List<Finding> {
-  claim every at in 1..result.size { may_precede(result[at - 1], result[at]) }
+  claim are_in_order(result)
+  claim have_true_wastes(tree, result)
 
-  var planner = plan_folders(tree, contents)
-  for content, copies in contents.copies {
-    if contents.is_duplicated[content] {
-      planner.keep_one(:same_file, copies.filter(id => planner.remains(id)))
-    }
-  }
-
-  planner.findings.sorted_by(finding => {
-    (finding.relation.is_of_files, -finding.waste, finding.extras[0])
-  })
+  var found = with_wastes(tree, choose(tree, contents))
+  spec unsorted = found
+  found.sort_by(finding => (finding.relation.is_of_files, -finding.waste, finding.extras[0]))
+  proof ledger.order_is_ignored(tree, removals_of(found), removals_of(unsorted))
+  found
 }

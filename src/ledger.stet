@@ -1,32 +1,139 @@
-// Counts the space that removing names would free. A file's space is freed with its last name.
-import ./tree { File, FileId }
+// Counts the space that removing entries would free. A file's space is freed with its last name.
+import ./tree { EntryId, File, Tree }
 
-type Account { space: Int, names_left: Size }
+// Entries that are removed together, each with all that's below it.
+pub type Removal = List<EntryId>
 
-pub type Ledger { accounts: List<Account>, pub readonly freed: Int }
-  // Each file counts once however many names it had, and not at all while it has one left.
-  claim @freed == @accounts.sum(account => if account.names_left == 0 { account.space } else { 0 })
-
-pub fn Ledger.new(files: [File]) -> Ledger {
-  claim result.accounts.size == files.size and result.freed == 0
-  claim every id, file in files {
-    result.accounts[id].space == file.space
-      and result.accounts[id].names_left >= max(file.links, file.names.size)
+spec fn removes(tree: Tree, removal: Removal, id: EntryId) -> Bool {
+  any top in removal {
+    tree.entries.get(top) is some(entry) and top <= id < entry.end
   }
-
-  accounts = files.map(file => Account { space: file.space, names_left: file.name_count() })
-  Ledger { accounts, freed: 0 }
 }
 
-pub fn Ledger.remove_name(edit self, file: FileId) {
-  require @accounts[file].names_left > 0
-  claim @accounts.size == (old @accounts).size
-  claim every id, account in @accounts {
-    account.space == (old @accounts)[id].space
-      and account.names_left == (old @accounts)[id].names_left - if id == file { 1 } else { 0 }
+// True if the first `count` removals leave the file no name, in the scan or outside it.
+spec fn is_gone(tree: Tree, removals: [Removal], count: Int, file: File) -> Bool {
+  file.names.size > 0 and file.links <= file.names.size and every name in file.names {
+    any turn, removal in removals { turn < count and removes(tree, removal, name) }
+  }
+}
+
+// The space that all these removals free. Each file counts once, however many names it has.
+pub spec fn freed_by_all(tree: Tree, removals: [Removal]) -> Int {
+  tree.files.sum(file => if is_gone(tree, removals, removals.size, file) { file.space } else { 0 })
+}
+
+pub proof fn order_is_ignored(tree: Tree, one: [Removal], other: [Removal]) {
+  require is_permutation(one, other)
+  claim freed_by_all(tree, one) == freed_by_all(tree, other)
+
+  prove every removal in one { other.has(removal) }
+  prove every removal in other { one.has(removal) }
+  prove every file in tree.files {
+    is_gone(tree, one, one.size, file) == is_gone(tree, other, other.size, file)
+  }
+}
+
+spec fn goes_in_turn(tree: Tree, removals: [Removal], turn: Int, file: File) -> Bool {
+  is_gone(tree, removals, turn + 1, file) and not is_gone(tree, removals, turn, file)
+}
+
+// The space that one removal frees, when it comes after those before it.
+pub spec fn freed_in_turn(tree: Tree, removals: [Removal], turn: Int) -> Int {
+  tree.files.sum(file => if goes_in_turn(tree, removals, turn, file) { file.space } else { 0 })
+}
+
+// True if `turns` has, for each entry, the first of the removals from `start` on that removes it.
+spec fn are_first_turns(tree: Tree, removals: [Removal], start: Int, turns: [Size?]) -> Bool {
+  turns.size == tree.entries.size
+    and (every id, first in turns {
+      if first is some(turn) {
+        start <= turn < removals.size and removes(tree, removals[turn], id)
+      }
+    })
+    and every id, first in turns {
+      every turn, removal in removals {
+        if turn >= start and removes(tree, removal, id) { first is some(at) and at <= turn }
+      }
+    }
+}
+
+fn first_turns(tree: Tree, removals: [Removal]) -> List<Size?> {
+  claim are_first_turns(tree, removals, 0, result)
+
+  var turns = List<Size?>.filled(tree.entries.size, none)
+  for turn, removal in reverse removals {
+    invariant are_first_turns(tree, removals, turn, turns)
+
+    spec later = turns
+    for at, top in removal {
+      invariant turns.size == later.size and every id, first in turns {
+        if removes(tree, removal[..at], id) { first == turn } else { first == later[id] }
+      }
+
+      turns[top..tree.entries[top].end].fill(turn)
+    }
   }
 
-  edit account = @accounts[file]
-  account.names_left -= 1
-  if account.names_left == 0 { @freed += account.space }
+  turns
+}
+
+// Returns the turn in which the file's last name goes, or none if it has a name that stays.
+fn last_turn(file: File, turns: [Size?]) -> Size? {
+  claim (result is not none)
+    == (file.names.size > 0
+      and file.links <= file.names.size
+      and every name in file.names { turns.get(name) is some(some(_)) })
+  claim if result is some(last) {
+    any name in file.names { turns.get(name) is some(some(turn)) and turn == last }
+  }
+
+  claim if result is some(last) {
+    every name in file.names { turns.get(name) is some(some(turn)) and turn <= last }
+  }
+
+  if file.is_linked_outside() { return none }
+
+  var last: Size? = none
+  for name in file.names {
+    turn = try turns[name]
+    last = max(turn, last else 0)
+  }
+
+  last
+}
+
+// Returns the space that each removal frees, if they're made in this order.
+pub fn wastes(tree: Tree, removals: [Removal]) -> List<Int> {
+  claim result.size == removals.size
+  claim every turn, waste in result { waste == freed_in_turn(tree, removals, turn) }
+  claim result.sum() == freed_by_all(tree, removals)
+
+  turns = first_turns(tree, removals)
+  var freed = List.filled(removals.size, 0)
+  for at, file in tree.files {
+    invariant freed.size == removals.size
+    invariant every turn, waste in freed {
+      waste == tree.files[..at].sum(done => if goes_in_turn(tree, removals, turn, done) {
+        done.space
+      } else {
+        0
+      })
+    }
+
+    invariant freed.sum()
+      == tree.files[..at].sum(done => if is_gone(tree, removals, removals.size, done) {
+        done.space
+      } else {
+        0
+      })
+
+    last = last_turn(file, turns)
+    prove every count in 0..=removals.size {
+      is_gone(tree, removals, count, file) == (last is some(turn) and turn < count)
+    }
+
+    if last is some(turn) { freed[turn] += file.space }
+  }
+
+  freed
 }
