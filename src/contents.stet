@@ -32,6 +32,17 @@ pub spec fn are_alike(tree: Tree, groups: [List<FileId>], one: Entry, other: Ent
   }
 }
 
+// Two entries have the same number only if they're alike.
+pub spec fn Contents.is_true_to(self, tree: Tree, groups: [List<FileId>]) -> Bool {
+  @of_entry.size == tree.entries.size and every a, one in tree.entries {
+    every b, other in tree.entries {
+      if @of_entry[a] is not none and @of_entry[a] == @of_entry[b] {
+        are_alike(tree, groups, one, other)
+      }
+    }
+  }
+}
+
 // Returns, for each file, the first of its group, or the file itself if it's in none.
 fn leaders(file_count: Size, groups: [List<FileId>]) -> List<FileId> {
   claim result.size == file_count
@@ -71,14 +82,7 @@ pub fn Contents.of(tree: Tree, groups: [List<FileId>]) -> Contents {
       == (entry.problem is none and entry.kind is :file(_) | :link(_))
   }
 
-  // Two entries have the same number only if they're alike.
-  claim every a, one in tree.entries {
-    every b, other in tree.entries {
-      if result.of_entry[a] is not none and result.of_entry[a] == result.of_entry[b] {
-        are_alike(tree, groups, one, other)
-      }
-    }
-  }
+  claim result.is_true_to(tree, groups)
 
   like = leaders(tree.files.size, groups)
   var contents = Contents {}, ids = Map<Content, ContentId>()

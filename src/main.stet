@@ -9,6 +9,11 @@ import ./survey
 // It writes nothing to the drive. The system may still move the access time of what it reads.
 claim never uses files except [files.read]
 
+// It reports just what a survey returned, to which that function's claims apply.
+claim before report.write(tree, found, _) {
+  any survey.survey returned surveyed { surveyed.0 == tree and surveyed.1 == found }
+}
+
 // The exit codes, apart from 0.
 const some_entries_unknown: u8 = 1
 const could_not_start: u8 = 2

@@ -98,7 +98,7 @@ spec fn were_compared(leader: FileId, file: FileId) -> Bool {
   }
 }
 
-spec fn are_confirmed(groups: [List<FileId>]) -> Bool {
+pub spec fn are_confirmed(groups: [List<FileId>]) -> Bool {
   every group in groups {
     every at in 1..group.size { were_compared(group[0], group[at]) }
   }

@@ -3,23 +3,30 @@ import ./audit
 import ./contents { Contents }
 import ./findings { Finding }
 import ./matching { Matches }
+import ./promises
 import ./reading
 import ./recheck
 import ./scan { Drive }
 import ./tree { EntryId, FileId, Tree }
 
 // People delete what the report calls extra, so it's better to print nothing than a wrong one.
-fn audited_findings(tree: Tree, contents: Contents) -> List<Finding> {
-  claim audit.are_sound(tree, contents, result, audit.extras_of(result))
+fn audited_findings(tree: Tree, groups: [List<FileId>]) -> List<Finding> {
+  claim audit.are_sound(tree, Contents.of(tree, groups), result, audit.extras_of(result))
+  claim promises.are_kept(tree, groups, result)
+  claim findings.are_in_order(result) and findings.have_true_wastes(tree, result)
 
+  contents = Contents.of(tree, groups)
   found = findings.find(tree, contents)
   if not audit.passes(tree, contents, found) { panic("the findings aren't safe to act on") }
 
+  proof promises.follow_from_audit(tree, groups, contents, found, audit.extras_of(found))
   found
 }
 
 // Leaves out whatever was unreadable or has changed since the scan, and settles the rest.
 fn conclude(take drive: Drive, matches: Matches) -> (Tree, List<Finding>) {
+  claim promises.are_kept(result.0, matches.groups, result.1)
+  claim findings.are_in_order(result.1) and findings.have_true_wastes(result.0, result.1)
   claim every trouble in matches.troubles { result.0.is_file_flagged(trouble.file) }
   claim every id: EntryId {
     if recheck.has_failed(id) { result.0.is_flagged(id) }
@@ -39,11 +46,23 @@ fn conclude(take drive: Drive, matches: Matches) -> (Tree, List<Finding>) {
     drive.tree.flag(id, problem)
   }
 
-  found = audited_findings(drive.tree, Contents.of(drive.tree, matches.groups))
+  found = audited_findings(drive.tree, matches.groups)
   (take drive.tree, found)
 }
 
 pub fn survey(paths: [Path]) -> (Tree, List<Finding>) {
+  // Whatever is extra has a copy, by groups in which each file was fully compared with the first.
+  claim if succeeds {
+    any matching.find_matches returned matches {
+      matching.are_confirmed(matches.groups)
+        and promises.are_kept(result.0, matches.groups, result.1)
+    }
+  }
+
+  claim if succeeds {
+    findings.are_in_order(result.1) and findings.have_true_wastes(result.0, result.1)
+  }
+
   // Whatever failed a read or its last check has a problem, and a file has it under all its names.
   claim if succeeds {
     every file: FileId {
