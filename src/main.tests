@@ -227,3 +227,10 @@ test "a folder's only copy of a file isn't missed if it moves during a run" with
     expect result.stdout.contains("Scanned") and not result.stdout.contains("extra  d/b\n")
   })
 }
+
+test "the copy in the folder that's named first is kept, however deep it is" with scenarios {
+  with_files([("dd/s/x", "1"), ("dd/s/own", "22"), ("d/x", "1"), ("d/own", "333")], () => {
+    expect run_command("dd/ d").stdout.contains("  keep   dd/s/x\n  extra  d/x\n")
+    expect run_command("d dd/").stdout.contains("  keep   d/x\n  extra  dd/s/x\n")
+  })
+}

@@ -13,3 +13,11 @@ test "a folder that was seen under another name, as a bind mount is, isn't enter
   scanner.walk(top, id, stamp)
   expect scanner.tree.entries.map(entry => entry.problem) == [none, :scanned_already]
 }
+
+test "folders on two disks can have the same inode number" {
+  io.make_folders("d")
+  stamp = Stamp.of(file_details.metadata_of(io.Folder.open_to_read("d")))
+  scanner = Scanner { seen_folders: Set.of([(stamp.device, stamp.inode)]) }
+  expect scanner.has_seen(stamp)
+    and not scanner.has_seen(Stamp { ..stamp, device: stamp.device + 1 })
+}

@@ -76,6 +76,9 @@ pub fn survey(paths: [Path]) -> (Tree, List<Finding>) {
     }
   }
 
+  // No file is read until the wait after which any write to it has to show in its stamp.
+  claim before matching.find_matches(_) { recheck.wait_for_stamps_to_settle returned _ }
+
   drive = scan.scan(paths)
   recheck.wait_for_stamps_to_settle(drive.tree)
   matches = matching.find_matches(drive)

@@ -253,3 +253,46 @@ test "a folder of hard links isn't reported through a container that turns out t
   file_details.make_hard_link("d/a/x", "d/b/z")
   expect found() == ["1: b/s has a"]  // The real copy is in a. This once had "0: a has b".
 }
+
+test "whichever call of a survey fails, it shows, and nothing at or above that entry is extra" {
+  write("a/x=1 a/s/y=22 b/x=1 b/s/y=22")
+  for folder in ["a", "b"] { file_details.make_symlink("x", "d/{folder}/link") }
+  call = each(0..=200)
+  Fs.failing_calls = [call]
+  (tree, all) = survey(["d"]) catch e {
+    expect e.path == "d"  // Only the named folder can stop a run.
+    return
+  }
+
+  has_failed = Fs.failing_calls.is_empty()
+  if call == 200 { expect not has_failed }  // So no call was left out.
+  expect tree.entries.any(entry => entry.problem is not none) == has_failed
+  are_both_intact = tree.entries[1..].count(entry => entry.problem is none) == 10
+  expect (outline((tree, all)) == ["3: a == b"]) == are_both_intact
+  for extra in all.flat_map(finding => finding.extras) {
+    expect tree.entries[extra..tree.entries[extra].end].all(entry => entry.problem is none)
+  }
+}
+
+test "a kept link that gets another target after the comparison doesn't count" {
+  write("a/x=1 a/own=22 b/x=1")
+  for folder in ["a", "b"] { file_details.make_symlink("x", "d/{folder}/link") }
+  expect found() == ["1: a has b"]
+  retargeted = found_after(() => {
+    io.remove("d/a/link")
+    file_details.make_symlink("y", "d/a/link")
+  })
+
+  expect retargeted == ["1: a/x = b/x"]
+}
+
+test "an empty subfolder keeps folders from being identical, but not from being contained" {
+  write("a/x=1 b/x=1")
+  io.make_folders("d/b/empty")
+  expect found() == ["1: a has b"]
+}
+
+test "of the folders above that repeat one, the nearest is kept" {
+  write("x=1 p/x=1 p/own=22 p/backup/x=1")
+  expect found() == ["1: p has p/backup", "1: p/x = x"]
+}
