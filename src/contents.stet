@@ -52,11 +52,7 @@ fn leaders(file_count: Size, groups: [List<FileId>]) -> List<FileId> {
   for group in groups {
     invariant every file, leader in like { is_led_by(groups, leader, file) }
 
-    for file in group {
-      invariant every other, leader in like { is_led_by(groups, leader, other) }
-
-      like[file] = group[0]
-    }
+    for file in group { like[file] = group[0] }
   }
 
   like

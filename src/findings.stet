@@ -176,7 +176,6 @@ fn with_wastes(tree: Tree, choices: [Choice]) -> List<Finding> {
   })
 
   prove removals_of(found) == removals
-  prove found.map(each => each.waste) == wastes
   found
 }
 

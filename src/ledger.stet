@@ -25,12 +25,6 @@ pub spec fn freed_by_all(tree: Tree, removals: [Removal]) -> Int {
 pub proof fn order_is_ignored(tree: Tree, one: [Removal], other: [Removal]) {
   require is_permutation(one, other)
   claim freed_by_all(tree, one) == freed_by_all(tree, other)
-
-  prove every removal in one { other.has(removal) }
-  prove every removal in other { one.has(removal) }
-  prove every file in tree.files {
-    is_gone(tree, one, one.size, file) == is_gone(tree, other, other.size, file)
-  }
 }
 
 spec fn goes_in_turn(tree: Tree, removals: [Removal], turn: Int, file: File) -> Bool {
@@ -62,6 +56,7 @@ fn first_turns(tree: Tree, removals: [Removal]) -> List<Size?> {
 
   var turns = List<Size?>.filled(tree.entries.size, none)
   for turn, removal in reverse removals {
+    // Going backward, an earlier removal overwrites a later one.
     invariant are_first_turns(tree, removals, turn, turns)
 
     spec later = turns
@@ -111,7 +106,6 @@ pub fn wastes(tree: Tree, removals: [Removal]) -> List<Int> {
   turns = first_turns(tree, removals)
   var freed = List.filled(removals.size, 0)
   for at, file in tree.files {
-    invariant freed.size == removals.size
     invariant every turn, waste in freed {
       waste == tree.files[..at].sum(done => if goes_in_turn(tree, removals, turn, done) {
         done.space
@@ -119,13 +113,6 @@ pub fn wastes(tree: Tree, removals: [Removal]) -> List<Int> {
         0
       })
     }
-
-    invariant freed.sum()
-      == tree.files[..at].sum(done => if is_gone(tree, removals, removals.size, done) {
-        done.space
-      } else {
-        0
-      })
 
     last = last_turn(file, turns)
     prove every count in 0..=removals.size {

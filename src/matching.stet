@@ -64,11 +64,7 @@ fn hash_each(drive: Drive, files: [FileId], extent: Extent) -> List<Hashed> {
   claim show_all_failures(result)
 
   var results = List<Hashed>()
-  for file in files {
-    invariant show_all_failures(results)
-
-    results.push(hash(drive, file, extent))
-  }
+  for file in files { results.push(hash(drive, file, extent)) }
 
   results
 }
@@ -162,11 +158,7 @@ fn match_group(drive: Drive, files: [FileId]) -> Matches {
     invariant are_all_noted(matches.troubles)
 
     var unsettled = group
-    while unsettled.size > 1 {
-      invariant are_all_noted(matches.troubles)
-
-      unsettled = matches.settle_first(drive, unsettled)
-    }
+    while unsettled.size > 1 { unsettled = matches.settle_first(drive, unsettled) }
   }
 
   matches

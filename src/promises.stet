@@ -60,19 +60,10 @@ pub proof fn follow_from_audit(
   require audit.are_sound(tree, contents, found, extras)
   claim are_kept(tree, groups, found)
 
-  prove every finding in found {
-    every extra in finding.extras { extras.has(extra) }
-  }
-
-  prove every extra in extras {
-    any finding in found { finding.extras.has(extra) }
-  }
-
   prove every id in 0..tree.entries.size {
     audit.is_removed(tree, extras, id) == is_extra(tree, found, id)
   }
 
-  prove loses_nothing(tree, groups, found)
   prove every finding in found { keeps_copies(tree, groups, finding) } by {
     prove every id in 0..tree.entries.size {
       audit.is_removed(tree, finding.extras, id) == is_extra_in(tree, finding, id)

@@ -62,8 +62,6 @@ pub fn Source.sample(self) -> u64 {
   last = @stamp.size - sample_bytes
   places: List<Int> = if last > 0 { [0, last / 2, last] } else { [0] }
   for at in places {
-    invariant nothing_has_failed()
-
     count = @read_at(at, edit buffer)
     hash.add(buffer[..count])
   }

@@ -92,8 +92,6 @@ fn check_folder(
   {
     folder = drive.reopen_folder(id)
     for leaf in leaves {
-      invariant are_all_noted(problems)
-
       check_child(tree, contents, folder, leaf) catch e {
         problems.push((leaf, Problem.of(e.reason)))
       }
@@ -102,11 +100,7 @@ fn check_folder(
     if not has_same_listing(tree, folder, id, stamp) { problems.push((id, :changed)) }
   } catch e {
     problems.push((id, Problem.of(e.reason)))
-    for leaf in leaves {
-      invariant are_all_noted(problems)
-
-      problems.push((leaf, Problem.of(e.reason)))
-    }
+    for leaf in leaves { problems.push((leaf, Problem.of(e.reason))) }
   }
 
   problems

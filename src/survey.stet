@@ -40,7 +40,6 @@ fn conclude(take drive: Drive, matches: Matches) -> (Tree, List<Finding>) {
 
   problems = recheck.find_problems(drive, Contents.of(drive.tree, matches.groups))
   for at, (id, problem) in problems {
-    invariant every trouble in matches.troubles { drive.tree.is_file_flagged(trouble.file) }
     invariant every done in problems[..at] { drive.tree.is_flagged(done.0) }
 
     drive.tree.flag(id, problem)

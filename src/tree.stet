@@ -146,7 +146,6 @@ pub fn Tree.flag(edit self, id: EntryId, problem: Problem) {
 
   names: List<EntryId> = if @entries[id].kind is :file(file) { @files[file].names } else { [id] }
   for at, name in names {
-    invariant @files == old @files and @entries.size == (old @entries).size
     invariant every other, entry in @entries {
       was = (old @entries)[other]
       entry == if names[..at].has(other) { Entry { ..was, problem } } else { was }
