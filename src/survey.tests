@@ -296,3 +296,14 @@ test "of the folders above that repeat one, the nearest is kept" {
   write("x=1 p/x=1 p/own=22 p/backup/x=1")
   expect found() == ["1: p has p/backup", "1: p/x = x"]
 }
+
+test "a file that's written through a mapping after its comparison, and then closed, isn't extra" {
+  write("a/x=1 a/y=22 b/x=1 b/y=22")
+  var writers: List<io.File> = [io.open_to_write("d/b/y")]
+  surveyed = found_after(() => {
+    write("b/y=33")  // Like a write to a mapped page, this leaves the stamp.
+    writers.clear()
+  })
+
+  expect surveyed == ["1: a/x = b/x"]
+}
