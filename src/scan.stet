@@ -64,6 +64,14 @@ pub fn Drive.open(self, id: EntryId) -> io.File {
   approach(@top_of(id).folder, @tree.path_below_top(id), (near, rest) => near.open(rest))
 }
 
+// Returns true if the system says that some program has the file open for writing.
+pub fn Drive.has_writer(self, file: FileId) -> Bool {
+  id = @tree.files[file].names[0]
+  approach(@top_of(id).folder, @tree.path_below_top(id), (near, rest) => {
+    near.is_open_for_writing(rest) == true
+  })
+}
+
 // Opens the folder that this entry's path leads to now. It starts from the path that the user gave,
 // as they will when they act on the report, since the top may have been moved or replaced.
 pub fn Drive.reopen_folder(self, id: EntryId) -> io.Folder {

@@ -78,6 +78,13 @@ pub fn survey(paths: [Path]) -> (Tree, List<Finding>) {
   // No file is read until the wait after which any write to it has to show in its stamp.
   claim before matching.find_matches(_) { recheck.wait_for_stamps_to_settle returned _ }
 
+  // A program that already has a file open or mapped can write to it and leave its stamp, and be
+  // gone by the last check. So no file is compared unless it was first found to have no writer.
+  claim before reading.Source.has_same_bytes(one, other) {
+    (any Drive.has_writer(_, file) returned false { file == one.file })
+      and (any Drive.has_writer(_, file) returned false { file == other.file })
+  }
+
   drive = scan.scan(paths)
   recheck.wait_for_stamps_to_settle(drive.tree)
   matches = matching.find_matches(drive)
