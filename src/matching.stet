@@ -107,7 +107,7 @@ fn compare_with(drive: Drive, leader: FileId, others: [FileId]) -> Sorted {
   claim every file in result.same { were_compared(leader, file) }
   claim are_all_noted(result.troubles)
 
-  source = Source.open(drive, leader) catch trouble {
+  source = Source.open_idle(drive, leader) catch trouble {
     return Sorted { unsettled: others, troubles: [trouble] }
   }
 
@@ -115,7 +115,7 @@ fn compare_with(drive: Drive, leader: FileId, others: [FileId]) -> Sorted {
   for at, file in others {
     invariant are_all_noted(sorted.troubles)
 
-    is_same = source.has_same_bytes(Source.open(drive, file)) catch trouble {
+    is_same = source.has_same_bytes(Source.open_idle(drive, file)) catch trouble {
       sorted.troubles.push(trouble)
       if trouble.file != leader { continue }
 

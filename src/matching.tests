@@ -65,10 +65,10 @@ test "a file that's denied, rewritten or removed since the scan matches nothing"
 test "whichever call fails, one file is left out, and the others are still matched" {
   for name in ["a", "b", "c", "e"] { Fs.files["d/{name}"] = copy "same".bytes }
   drive = scan.scan(["d"])
-  call = each(0..=50)
+  call = each(0..=70)
   Fs.failing_calls = [call]
   matches = find_matches(drive)
-  if call == 50 { expect matches.troubles.is_empty() }  // So no call was left out.
+  if call == 70 { expect matches.troubles.is_empty() }  // So no call was left out.
   expect matches.troubles.size <= 1 and matches.groups.size == 1
   expect (matches.groups[0] + matches.troubles.map(trouble => trouble.file)).sorted()
     == [0, 1, 2, 3]
@@ -97,10 +97,10 @@ test "a failed call never joins files that have the same sample" {
 test "a failed read is reported whichever call fails after it" {
   for name in ["a", "b", "c"] { Fs.files["d/{name}"] = copy "same".bytes }
   drive = scan.scan(["d"])
-  first = each(0..=40)
+  first = each(0..=50)
   Fs.failing_calls = [first]
   troubles = find_matches(drive).troubles
-  if first == 40 { expect troubles.is_empty() }  // So no call was left out.
+  if first == 50 { expect troubles.is_empty() }  // So no call was left out.
 
   Fs.failing_calls = [first, each(0..10)]  // The second number counts on from the first.
   matches = find_matches(drive)

@@ -19,6 +19,7 @@ fn Trouble.of(file: FileId, error: io.Error) -> Trouble {
 // True if this file has failed to open or to be read, or was found changed.
 pub spec fn has_failed(file: FileId) -> Bool {
   (any Source.open(_, opened) failed { opened == file })
+    or (any Source.open_idle(_, opened) failed { opened == file })
     or (any Source.read_at(source, _, _) failed { source.file == file })
     or (any Source.digest(source) failed { source.file == file })
     or (any Source.check_unchanged(source) failed { source.file == file })
@@ -41,6 +42,13 @@ pub fn Source.open(drive: Drive, file: FileId) -> Source {
   source = Source { file, stamp: drive.tree.files[file].stamp, handle }
   source.check_unchanged()
   source
+}
+
+// Like `open`, but a file that some program has open for writing counts as changed.
+pub fn Source.open_idle(drive: Drive, file: FileId) -> Source {
+  has_writer = drive.has_writer(file) catch e { fail Trouble.of(file, e) }
+  if has_writer { fail Trouble { file, problem: :changed } }
+  Source.open(drive, file)
 }
 
 fn Source.check_unchanged(self) {

@@ -67,8 +67,9 @@ pub fn Drive.open(self, id: EntryId) -> io.File {
 // Returns true if the system says that some program has the file open for writing.
 pub fn Drive.has_writer(self, file: FileId) -> Bool {
   id = @tree.files[file].names[0]
-  approach(@top_of(id).folder, @tree.path_below_top(id), (near, rest) => {
-    near.is_open_for_writing(rest) == true
+  parent = @tree.entries[id].parent else panic("a file is in a folder")
+  with_folder(@top_of(id).folder, @tree.path_below_top(parent), folder => {
+    folder.is_open_for_writing(@tree.entries[id].name) == true
   })
 }
 
