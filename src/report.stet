@@ -25,6 +25,7 @@ fn describe(problem: Problem) -> Text {
     :changed => "changed during the scan, or is open for writing"
     :other_file_system => "another file system, which is scanned only if you name it"
     :scanned_already => "skipped, as it was scanned under another name"
+    :second_view => "skipped, as it seems to be a second view of an entry that was scanned"
   }
 }
 

@@ -1,5 +1,5 @@
 // Lists everything below the folders that the user named. It follows no link below them, and stays
-// on each one's file system, because a share that's mounted twice would look like its own copy.
+// on each one's file system, because a share that's mounted twice can look like its own copy.
 import file_details
 import io
 import unix { Metadata }
@@ -18,14 +18,20 @@ fn Drive.top_of(self, id: EntryId) -> read Top {
 
 // A name in a folder, and what it was when it was examined.
 data Listed { name: Text, found: Found }
-pub type Found = folder(Stamp) | file(Metadata) | link(target: List<u8>) | other | failed(Problem)
+
+pub type Found =
+  | folder(Stamp)
+  | file(Metadata)
+  | link(Metadata, target: List<u8>)
+  | other
+  | failed(Problem)
 
 pub fn examine(folder: io.Folder, name: Str) -> Found {
   metadata = file_details.metadata_in(folder, name) else fail folder.error(name, :missing)
   match metadata.kind {
     :folder => :folder(Stamp.of(metadata))
     :file => :file(metadata)
-    :link => :link(file_details.link_target_in(folder, name))
+    :link => :link(metadata, file_details.link_target_in(folder, name))
     :pipe | :socket | :char_device | :block_device | :unknown => :other
   }
 }
@@ -81,11 +87,15 @@ pub fn Drive.reopen_folder(self, id: EntryId) -> io.Folder {
   if path.is_empty() { top } else { approach(top, path, (near, rest) => near.subfolder(rest)) }
 }
 
+// The device on which a file or a link was first seen, and how many of its names have been seen.
+type Sightings { device: Int, names: Int = 0 }
+
 type Scanner {
   tree: Tree = Tree.new(),
   // Hard links share a stamp. The inode alone won't do, as some network disks repeat its number.
   file_ids: Map<Stamp, FileId> = Map(),
-  seen_folders: Set<(Int, Int)> = Set(),  // by device and inode
+  sightings: Map<Stamp, Sightings> = Map(),  // by stamp, with 0 for its device
+  seen_folders: Set<(Int, Int)> = Set(),     // by device and inode
 }
 
 fn Scanner.has_seen(self, folder: Stamp) -> Bool {
@@ -98,16 +108,37 @@ fn Scanner.file_id(edit self, metadata: Metadata) -> FileId {
   id
 }
 
+// Counts a name of a file or a link. Returns false if that was seen before, and this can't be a
+// hard link to it, being on another device or one name too many. Removing either might then remove
+// both.
+fn Scanner.count_name(edit self, metadata: Metadata) -> Bool {
+  stamp = Stamp { ..Stamp.of(metadata), device: 0 }
+  edit seen = @sightings.get_or_insert(stamp, Sightings { device: metadata.device })
+  if seen.device != metadata.device { return false }
+
+  seen.names += 1
+  seen.names == 1 or seen.names <= metadata.links
+}
+
 fn Scanner.add(edit self, parent: EntryId, listed: Listed) -> EntryId {
-  kind: Kind = match listed.found {
+  found: Found = match listed.found {
+    :file(metadata) | :link(metadata, _) => if @count_name(metadata) {
+      listed.found
+    } else {
+      :failed(:second_view)
+    }
+    :folder(_) | :other | :failed(_) => listed.found
+  }
+
+  kind: Kind = match found {
     :folder(stamp) => :folder(stamp)
     :file(metadata) => :file(@file_id(metadata))
-    :link(target) => :link(target)
+    :link(_, target) => :link(target)
     :other | :failed(_) => :other
   }
 
   id = @tree.add(parent, listed.name, kind)
-  if listed.found is :failed(problem) { @tree.flag(id, problem) }
+  if found is :failed(problem) { @tree.flag(id, problem) }
   id
 }
 

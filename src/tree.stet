@@ -25,7 +25,7 @@ pub fn Stamp.of(metadata: Metadata) -> Stamp {
 }
 
 // Why an entry's contents aren't known.
-pub type Problem = unreadable(FsError) | changed | other_file_system | scanned_already
+pub type Problem = unreadable(FsError) | changed | other_file_system | scanned_already | second_view
 
 // An entry that was listed, and then is gone or of another kind, has changed.
 pub fn Problem.of(reason: FsError) -> Problem {
@@ -62,7 +62,7 @@ fn File.of(metadata: Metadata) -> File {
   File { stamp: Stamp.of(metadata), space, links: metadata.links, names: [] }
 }
 
-// The scan can find more names than the system counts, as when a file is mounted on another.
+// The scan can find more names than the system counted at first, if one is added meanwhile.
 // A file that was found has at least one.
 pub fn File.name_count(self) -> Size { max(max(@links, @names.size), 1) }
 

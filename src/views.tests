@@ -4,6 +4,7 @@ import file_details
 import io
 import system { FakeDisk }
 import unix { Metadata }
+import ./report
 import ./survey
 
 with Fs, Disk, FileInfo, FileControl = FakeDisk.new()
@@ -46,8 +47,10 @@ test "a share that's mounted twice isn't its own copy" {
   var views = Views {}
   views.add("one", "two")
   views.add("one/x", "two/x")
-  (_, found) = with FileInfo = views { survey.survey(["one", "two"]) }
+  (tree, found) = with FileInfo = views { survey.survey(["one", "two"]) }
   expect found.is_empty()
+  expect report.warnings(tree)
+    == ["two/x: skipped, as it seems to be a second view of an entry that was scanned"]
 }
 
 type Folder = a | b
