@@ -307,3 +307,9 @@ test "a file that's written through a mapping after its comparison, and then clo
 
   expect surveyed == ["1: a/x = b/x"]
 }
+
+test "a folder is contained even if a part of its container is extra" {
+  write("old/a=1 old/b=2 old/c=3 photos/old/a=1 photos/old/b=2 photos/old/c=3")
+  write("photos/new/d=4 photos/new/e=5 picks/a=1 picks/d=4")
+  expect found() == ["3: old == photos/old", "2: photos has picks"]
+}
