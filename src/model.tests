@@ -198,6 +198,10 @@ fn check_wastes(model: Model, all: [Said]) {
   }
 }
 
+fn overlap(one: Str, other: Str) -> Bool {
+  "{one}/".starts_with("{other}/") or "{other}/".starts_with("{one}/")
+}
+
 // No folder that another contains is left to be listed file by file, unless it only has hard links
 // to the files of a folder that contains it.
 fn check_no_container_is_missed(model: Model, all: [Said]) {
@@ -217,13 +221,22 @@ fn check_no_container_is_missed(model: Model, all: [Said]) {
 
     // An identical folder that's only hard links to this one isn't reported, and doesn't contain
     // it.
-    rest = unsettled.apart_from(folders.filter(twin => {
+    linked_twins = folders.filter(twin => {
       model.listing(twin) == model.listing(folder) and model.has_names(folder, model.at(twin))
-    }))
+    })
 
+    // If it's in no reported pair, the drive as it stands has no container for it, extras and all.
+    pairs = all.filter(said => said.relation != :same_file)
+    is_in_pair = pairs.any(said => overlap(said.kept, folder))
+    extras = pairs.flat_map(said => said.extras)
     for other in folders {
-      is_apart = not "{other}/".starts_with("{folder}/") and not "{folder}/".starts_with("{other}/")
-      if is_apart { expect not rest.has_copies(other, held) }
+      if overlap(other, folder) { continue }
+
+      expect not unsettled.apart_from(linked_twins).has_copies(other, held)
+      is_extra = extras.any(extra => "{other}/".starts_with("{extra}/"))
+      if not is_in_pair and not is_extra {
+        expect not model.apart_from(linked_twins).has_copies(other, held)
+      }
     }
   }
 }
@@ -272,6 +285,21 @@ test "the same holds on a drive where many of the names are hard links" (files: 
   check_report(Model.build(files.map(((place, name, is_one, original)) => {
     if original is some(choice) { return Step.link_file(choice, place, name) }
     Step.write(place, name, if is_one { :one } else { :long })
+  })))
+}
+
+// A folder has two of the three texts, or just one if both are the same.
+type Picks = List<(Place, Name, Name)> where it.size <= 8
+
+table body_of(name: Name) -> Body {
+  :x => :one
+  :y => :two
+  :z => :long
+}
+
+test "the same holds on a drive where folders share only some of their files" (picks: Picks) {
+  check_report(Model.build(picks.flat_map(((place, one, other)) => {
+    [Step.write(place, one, body_of(one)), Step.write(place, other, body_of(other))]
   })))
 }
 
