@@ -30,22 +30,24 @@ fn Containers.is_wrapper(self, folder: EntryId) -> Bool {
   filled is [only] and @tree.entries[only].kind is :folder(_)
 }
 
-// Returns a folder that has all the twins' contents, among the entries that remain outside them.
+// Returns a folder that has all the twins' contents, among the entries outside them that count.
 // It's one apart from some twin if possible. A folder above them all has to have a copy directly in
 // it, or any scattered copies would make the top a container.
-pub fn Containers.find(self, twins: Twins, remains: fn(EntryId) -> Bool) -> EntryId? {
+pub fn Containers.find(self, twins: Twins, counts: fn(EntryId) -> Bool) -> EntryId? {
   if @is_wrapper(twins.folders[0]) { return none }
 
   // Any container is above a copy of the rarest content. The rarest also rule one out the soonest.
   needed = twins.contents.sorted_by(content => @contents.copies[content].size)
   var tried = Set<EntryId>(), above_twins = List<EntryId>()
   for start in @contents.copies[needed[0]] {
-    if not remains(start) or twins.holds(@tree, start) { continue }
+    if not counts(start) or twins.holds(@tree, start) { continue }
 
     var at = start
     while @tree.entries[at].parent is some(folder) and not tried.has(folder) {
       tried.add(folder)
       at = folder
+      if not counts(folder) { continue }
+
       is_above = @tree.within(folder, twins.folders).size == twins.folders.size
       if is_above and not needed.any(content => @duplicates_by_parent.has((folder, content))) {
         continue
@@ -53,7 +55,7 @@ pub fn Containers.find(self, twins: Twins, remains: fn(EntryId) -> Bool) -> Entr
 
       has_all = needed.all(content => {
         @tree.within(folder, @contents.copies[content])
-          .any(id => { remains(id) and not twins.holds(@tree, id) })
+          .any(id => { counts(id) and not twins.holds(@tree, id) })
       })
 
       if not has_all { continue }

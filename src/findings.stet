@@ -1,5 +1,5 @@
 // Decides which entries are extra, and which are kept in their place. Folders are settled from the
-// top down, and what's extra takes no part in any later finding.
+// top down, and what's extra isn't named in any later finding.
 import ./containers { Containers }
 import ./contents { Contents }
 import ./folders { Twins }
@@ -49,13 +49,18 @@ fn Planner.best_to_keep(self, entries: [EntryId]) -> EntryId {
   }) else panic("a set of copies isn't empty")
 }
 
-// Returns false if the entry only has other names for the files that remain in `kept`.
-fn Planner.is_separate_from(self, id: EntryId, kept: EntryId) -> Bool {
+// Returns true if some file at `id` has no other name in `kept` that counts.
+fn Planner.has_own_file(self, id: EntryId, kept: EntryId, counts: fn(EntryId) -> Bool) -> Bool {
   @tree.files_at(id).any(file => {
     names_in_kept = @tree.within(kept, @tree.files[file].names)
     @tree.files[file].stamp.size > 0
-      and not names_in_kept.any(name => @remains(name) and not @tree.holds(id, name))
+      and not names_in_kept.any(name => counts(name) and not @tree.holds(id, name))
   })
+}
+
+// Returns false if the entry only has other names for the files that remain in `kept`.
+fn Planner.is_separate_from(self, id: EntryId, kept: EntryId) -> Bool {
+  @has_own_file(id, kept, name => @remains(name))
 }
 
 fn Planner.record(edit self, relation: Relation, kept: EntryId, take extras: List<EntryId>) {
@@ -80,12 +85,38 @@ fn Planner.keep_one(edit self, relation: Relation, copies: [EntryId]) {
   if not extras.is_empty() { @record(relation, kept, extras) }
 }
 
+// Returns the entry itself if it remains, or else the one that's kept in its place.
+fn Planner.kept_for(self, id: EntryId) -> EntryId {
+  var at = id
+  while @roles[at] is :extra(choice) { at = @choices[choice].kept }
+  at
+}
+
+// Returns a container for the twins in which some of the copies are extra themselves.
+fn Planner.container_with_extras(self, containers: Containers, twins: Twins) -> EntryId? {
+  can_go = twins.contents.all(content => {
+    @contents.copies[content].any(id => @remains(id) and not twins.holds(@tree, id))
+  })
+
+  if not can_go { return none }
+
+  // An extra copy doesn't count if its finding has already paired it with the twins.
+  container = try containers.find(twins, id => {
+    @remains(id) or (@contents.of_entry[id] is not none and not twins.overlap(@tree, @kept_for(id)))
+  })
+
+  are_real_copies = twins.folders.all(id => @has_own_file(id, container, _ => true))
+  if are_real_copies { container } else { none }
+}
+
 fn Planner.settle_folders(edit self, containers: Containers, all_twins: Twins) {
   twins = Twins { ..all_twins, folders: all_twins.folders.filter(id => @remains(id)) }
   if twins.folders.is_empty() { return }
 
+  found = containers.find(twins, id => @remains(id)) else @container_with_extras(containers, twins)
+
   // A twin that's only hard links to the container's files wastes nothing, and isn't reported.
-  if containers.find(twins, id => @remains(id)) is some(container) {
+  if found is some(container) {
     extras = twins.folders.filter(id => not @is_linked[id] and @is_separate_from(id, container))
     if not extras.is_empty() { return @record(:contained, container, extras) }
   }

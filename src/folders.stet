@@ -37,6 +37,11 @@ pub fn Twins.holds(self, tree: Tree, id: EntryId) -> Bool {
   before > 0 and tree.holds(@folders[before - 1], id)
 }
 
+// Returns true if the folder is in one of the twins, or is above one.
+pub fn Twins.overlap(self, tree: Tree, folder: EntryId) -> Bool {
+  @holds(tree, folder) or not tree.within(folder, @folders).is_empty()
+}
+
 // Returns the sets of folders that might be redundant. A folder comes before those below it, and
 // before those that have only a part of its contents.
 pub fn candidates(tree: Tree, contents: Contents) -> List<Twins> {

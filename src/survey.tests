@@ -313,3 +313,17 @@ test "a folder is contained even if a part of its container is extra" {
   write("photos/new/d=4 photos/new/e=5 picks/a=1 picks/d=4")
   expect found() == ["3: old == photos/old", "2: photos has picks"]
 }
+
+test "a reported pair's extra doesn't make a container for a part of its kept folder" {
+  write("a/s/x=1 a/s/y=2 a/z=3 c/old/s/x=1 c/old/s/y=2 c/old/z=3 c/own=4")
+  write("p/x=1 p/own=5 q/y=2 q/own=6")
+  expect found() == ["3: a == c/old", "1: a/s/x = p/x", "1: a/s/y = q/y"]
+}
+
+test "a folder of hard links isn't reported, though some of them lead into an extra" {
+  write("old/a=1 old/b=2 old/c=3 photos/old/a=1 photos/old/b=2 photos/old/c=3 photos/new/d=4")
+  io.make_folders("d/picks")
+  file_details.make_hard_link("d/photos/old/a", "d/picks/a")
+  file_details.make_hard_link("d/photos/new/d", "d/picks/d")
+  expect found() == ["2: old == photos/old", "1: old/a = picks/a"]
+}
