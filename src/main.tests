@@ -234,3 +234,9 @@ test "the copy in the folder that's named first is kept, however deep it is" wit
     expect run_command("d dd/").stdout.contains("  keep   d/x\n  extra  dd/s/x\n")
   })
 }
+
+test "the folder that's named first is kept even if it's inside a later one" with scenarios {
+  with_files([("d/copy/x", "1"), ("d/master/x", "1")], () => {
+    expect run_command("d/master d").stdout.contains("  keep   d/master\n  extra  d/copy\n")
+  })
+}
