@@ -327,3 +327,20 @@ test "a folder of hard links isn't reported, though some of them lead into an ex
   file_details.make_hard_link("d/photos/new/d", "d/picks/d")
   expect found() == ["2: old == photos/old", "1: old/a = picks/a"]
 }
+
+type Order = List<u8> where it.size <= 4
+
+test "the kept copy is in the folder that's named first, however they nest" (order: Order) {
+  folders: List<Path> = ["d", "d/a", "d/a/s", "d/b", "d/b/mount"]
+  for index, folder in folders {
+    Fs.files["{folder.display()}/x"] = copy "same".bytes
+    Fs.files["{folder.display()}/y"] = copy "same".bytes
+    Fs.files["{folder.display()}/own"] = copy "{index}".bytes
+  }
+
+  Fs.mount("d/b/mount")
+  named = order.map(choice => folders[Int(choice) % folders.size])
+  first = named.first() else return
+  (tree, all) = survey(named)
+  expect all.map(finding => tree.path(finding.kept)) == ["{first.display()}/x"]
+}
