@@ -45,7 +45,7 @@ fn Planner.best_to_keep(self, entries: [EntryId]) -> EntryId {
       if @tree.files[file].is_linked_outside() { @tree.files[file].space } else { 0 }
     })
 
-    (@roles[id] is not :kept, -linked_space, @tree.entries[id].top, @tree.entries[id].depth, id)
+    (@roles[id] is not :kept, -linked_space, @tree.entries[id].rank, @tree.entries[id].depth, id)
   }) else panic("a set of copies isn't empty")
 }
 

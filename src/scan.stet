@@ -96,10 +96,18 @@ type Scanner {
   file_ids: Map<Stamp, FileId> = Map(),
   sightings: Map<Stamp, Sightings> = Map(),  // by stamp, with 0 for its device
   seen_folders: Set<(Int, Int)> = Set(),     // by device and inode
+  ranks: Map<(Int, Int), Size> = Map(),      // where each named folder first is on the command line
 }
 
 fn Scanner.has_seen(self, folder: Stamp) -> Bool {
   @seen_folders.has((folder.device, folder.inode))
+}
+
+// An entry has its parent's rank, unless it's a folder that was named earlier.
+fn Scanner.rank_of(self, parent: EntryId, kind: Kind) -> Size {
+  above = @tree.entries[parent].rank
+  :folder(stamp) = kind else return above
+  min(above, @ranks.get((stamp.device, stamp.inode)) else above)
 }
 
 fn Scanner.file_id(edit self, metadata: Metadata) -> FileId {
@@ -137,7 +145,7 @@ fn Scanner.add(edit self, parent: EntryId, listed: Listed) -> EntryId {
     :other | :failed(_) => :other
   }
 
-  id = @tree.add(parent, listed.name, kind)
+  id = @tree.add(parent, listed.name, kind, @rank_of(parent, kind))
   if found is :failed(problem) { @tree.flag(id, problem) }
   id
 }
@@ -178,26 +186,32 @@ fn Scanner.walk(edit self, top: io.Folder, top_id: EntryId, top_stamp: Stamp) {
   }
 }
 
-// Puts each folder after those that hold it, so that it's scanned as a part of them.
-fn outermost_first(paths: [Path]) -> List<Path> {
+// Returns the folders' positions. Each comes after those that hold it, to be scanned as their part.
+fn outermost_first(paths: [Path]) -> List<Size> {
   real_paths = paths.map(path => "{io.real_path(path).trim_suffix("/")}/")
-  var order = List.filled_by(paths.size, index => index)
+  var order = List<Size>.filled_by(paths.size, index => index)
   order.sort_by(index => real_paths.count(outer => {
     real_paths[index] != outer and real_paths[index].starts_with(outer)
   }))
 
-  order.map(index => paths[index])
+  order
 }
 
 // Fails only if one of `paths` can't be opened. A problem below them is recorded in the tree.
 pub fn scan(paths: [Path]) -> Drive {
   var scanner = Scanner {}, tops = Map<EntryId, Top>()
-  for path in outermost_first(paths) {
+  for rank, path in paths {
+    folder = file_details.metadata_of(io.Folder.open_to_read(path))
+    _ = scanner.ranks.get_or_insert((folder.device, folder.inode), rank)
+  }
+
+  for rank in outermost_first(paths) {
+    path = paths[rank]
     top = io.Folder.open_to_read(path)
     stamp = Stamp.of(file_details.metadata_of(top))
     if scanner.has_seen(stamp) { continue }
 
-    id = scanner.tree.add(none, path.display(), :folder(stamp))
+    id = scanner.tree.add(none, path.display(), :folder(stamp), rank)
     scanner.walk(top, id, stamp)
     tops[id] = Top { path, folder: top }
   }

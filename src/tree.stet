@@ -42,6 +42,7 @@ pub data Entry {
   name: Text,  // for a top folder, its path as the user gave it
   parent: EntryId?,
   top: EntryId,  // the folder from the command line that it was found in
+  rank: Size,    // the position on the command line of the first folder that holds it
   depth: Size,
   end: EntryId,  // the first entry that's neither this one nor below it
   kind: Kind,
@@ -93,7 +94,13 @@ pub fn Tree.new() -> Tree { Tree { entries: [], files: [] } }
 pub fn Tree.add_file(edit self, metadata: Metadata) { @files.push(File.of(metadata)) }
 
 // Adds an entry. If it's a folder, add all that's below it next, and then `close` it.
-pub fn Tree.add(edit self, parent: EntryId?, take name: Text, take kind: Kind) -> EntryId {
+pub fn Tree.add(
+  edit self,
+  parent: EntryId?,
+  take name: Text,
+  take kind: Kind,
+  rank: Size = 0,
+) -> EntryId {
   id = @entries.size
   (top, depth) = if parent is some(above) {
     (@entries[above].top, @entries[above].depth + 1)
@@ -107,7 +114,7 @@ pub fn Tree.add(edit self, parent: EntryId?, take name: Text, take kind: Kind) -
     @files[file].names.push(id)
   }
 
-  @entries.push(Entry { name, parent, top, depth, end: id + 1, kind, problem })
+  @entries.push(Entry { name, parent, top, rank, depth, end: id + 1, kind, problem })
   id
 }
 
