@@ -1,5 +1,6 @@
 #!/usr/bin/env python3
 # Runs the built program on drives whose shapes would make a naive search take quadratic time.
+import itertools
 import os
 import subprocess
 
@@ -17,6 +18,13 @@ def expect_summary(top, summary):
         [os.environ["PROGRAM"], top], capture_output=True, text=True, check=True, timeout=120
     )
     assert run.stdout.splitlines()[-1] == summary, (top, run.stdout[-500:])
+
+
+def cpu_seconds(top, summary):
+    before = os.times()
+    expect_summary(top, summary)
+    after = os.times()
+    return after.children_user + after.children_system - before.children_user - before.children_system
 
 
 # Every folder contains every other.
@@ -47,3 +55,18 @@ expect_summary("replaced", "Scanned 2 files in 20,003 folders: 4 B wasted in 1 f
 for n in range(COUNT // 2):
     write(f"alike/{n}", "x" * 5000 + f"{n // 2:05}" + "x" * 15_475)
 expect_summary("alike", "Scanned 5,000 files in 1 folder: 48.8 MiB wasted in 2,500 findings.")
+
+# Each folder has its own pick of a few common files, so none contains another. The files are holes,
+# to spare the disk.
+picks = list(itertools.combinations(range(1, 19), 6))
+for n, sizes in enumerate(picks):
+    for size in sizes:
+        write(f"packs/{n}/{size}", "")
+        os.truncate(f"packs/{n}/{size}", size)
+searched = cpu_seconds("packs", "Scanned 111,384 files in 18,565 folders: 0 B wasted in 18 findings.")
+
+# With a file of its own, a folder needs no search for a container.
+for n in range(len(picks)):
+    write(f"packs/{n}/own{n}", "")
+plain = cpu_seconds("packs", "Scanned 129,948 files in 18,565 folders: 0 B wasted in 18 findings.")
+assert searched < 3 * plain, (searched, plain)
