@@ -1,12 +1,28 @@
 // Looks for a folder that has a copy of everything in another, under any names.
+import bitset { BitSet }
 import ./contents { ContentId, Contents }
 import ./folders { Twins }
 import ./tree { EntryId, Tree }
+
+// A content is common if one entry in this many has it. Each such content takes a bit per entry.
+const common_one_in = 1024
 
 pub type Containers {
   tree: read Tree,
   contents: read Contents,
   duplicates_by_parent: Set<(EntryId, ContentId)>,
+  // for each common content, the folders that have it at any depth
+  holders: Map<ContentId, BitSet>,
+}
+
+fn folders_above(tree: Tree, ids: [EntryId]) -> BitSet {
+  var above = BitSet.new()
+  for id in ids {
+    var at = id
+    while tree.entries[at].parent is some(folder) and above.add(folder) { at = folder }
+  }
+
+  above
 }
 
 pub fn Containers.new(tree: Tree, contents: Contents) -> Containers {
@@ -18,7 +34,21 @@ pub fn Containers.new(tree: Tree, contents: Contents) -> Containers {
     }
   }
 
-  Containers { tree, contents, duplicates_by_parent }
+  var holders = Map<ContentId, BitSet>()
+  for content, copies in contents.copies {
+    if copies.size > tree.entries.size / common_one_in {
+      holders[content] = folders_above(tree, copies)
+    }
+  }
+
+  Containers { tree, contents, duplicates_by_parent, holders }
+}
+
+// Returns the folders that have all these contents, or none unless they're all common.
+fn Containers.holders_of_all(self, needed: [ContentId]) -> BitSet? {
+  var of_all = copy try @holders.get(needed[0])
+  for content in needed[1..] { of_all.retain_all(try @holders.get(content)) }
+  of_all
 }
 
 // Returns true if all that the folder holds is in one subfolder, which makes a clearer finding.
@@ -39,7 +69,10 @@ pub fn Containers.find(self, twins: Twins, counts: fn(EntryId) -> Bool) -> Entry
   // Any container is above a copy of the rarest content. The rarest also rule one out the soonest.
   needed = twins.contents.sorted_by(content => @contents.copies[content].size)
   var tried = Set<EntryId>(), above_twins = List<EntryId>()
-  for start in @contents.copies[needed[0]] {
+  var starts = @contents.copies[needed[0]][..]
+  holders = @holders_of_all(needed)
+  while starts.first() is some(start) {
+    starts = starts[1..]
     if not counts(start) or twins.holds(@tree, start) { continue }
 
     var at = start
@@ -61,6 +94,12 @@ pub fn Containers.find(self, twins: Twins, counts: fn(EntryId) -> Bool) -> Entry
       if not has_all { continue }
       if not is_above { return folder }
       above_twins.push(folder)
+    }
+
+    // The folders above this copy are done, so skip to the next one that could be a container.
+    if holders is some(possible) {
+      next = possible.first_from(start) else break
+      starts = starts[starts.partition_point(id => id < next)..]
     }
   }
 
