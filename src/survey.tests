@@ -344,3 +344,15 @@ test "the kept copy is in the folder that's named first, however they nest" (ord
   (tree, all) = survey(named)
   expect all.map(finding => tree.path(finding.kept)) == ["{first.display()}/x"]
 }
+
+test "every entry gets a last check, whether or not it's repeated" {
+  write("a/x=1 a/s/y=22 a/s/empty= b/x=1 own=333")
+  io.make_folders("d/b/hollow")
+  file_details.make_symlink("x", "d/a/link")
+  drive = scan.scan(["d"])
+  matches = matching.find_matches(drive)
+  id = each(0..drive.tree.entries.size)
+  io.Folder.open_to_edit(".").rename(drive.tree.path(id), "moved")
+  (tree, _) = conclude(drive, matches)
+  expect tree.entries[id..tree.entries[id].end].all(entry => entry.problem == :changed)
+}

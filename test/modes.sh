@@ -93,3 +93,12 @@ make_copies
 ln -f d/a/s/y d/b/s/y
 chmod 000 d/a/s/y
 expect_only_x "3 files in 5 folders" d/a/s/y d/b/s/y
+
+# Another user's files are compared like any others, unless their modes keep us out.
+if [ "$(id -u)" = 0 ]; then
+  make_copies
+  chown -R 12345:12345 d
+  chmod -R a+rX d
+  chmod 600 d/b/s/y
+  expect_only_x "4 files in 5 folders" d/b/s/y
+fi
