@@ -46,9 +46,9 @@
 - Empty subfolders count for identical folders, but not for contained ones.
 - A folder with a pipe, a socket, a device or another file system in it is never extra. That alone
   doesn't change the exit code. A bind mount from the same file system counts as a plain folder.
-- A file or link with the inode, size and times of an earlier one is skipped as a second view, unless
-  it can be a hard link. That includes the unchanged files of a snapshot or a cloned disk. No folder
-  above it is extra, and it doesn't change the exit code.
+- A file or link with the inode, size and times of an earlier one is skipped as a second view,
+  unless it can be a hard link. That includes the unchanged files of a snapshot or a cloned disk. No
+  folder above it is extra, and it doesn't change the exit code.
 - A folder with an unreadable or changing entry can still be kept, for its files that are intact.
 - A folder that only has hard links to the kept one's files isn't reported. A real copy is reported
   even if it wastes 0 B, as when it has a name outside the scan.

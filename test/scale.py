@@ -24,7 +24,8 @@ def cpu_seconds(top, summary):
     before = os.times()
     expect_summary(top, summary)
     after = os.times()
-    return after.children_user + after.children_system - before.children_user - before.children_system
+    user = after.children_user - before.children_user
+    return user + after.children_system - before.children_system
 
 
 # Every folder contains every other.
@@ -63,7 +64,9 @@ for n, sizes in enumerate(picks):
     for size in sizes:
         write(f"packs/{n}/{size}", "")
         os.truncate(f"packs/{n}/{size}", size)
-searched = cpu_seconds("packs", "Scanned 111,384 files in 18,565 folders: 0 B wasted in 18 findings.")
+searched = cpu_seconds(
+    "packs", "Scanned 111,384 files in 18,565 folders: 0 B wasted in 18 findings."
+)
 
 # With a file of its own, a folder needs no search for a container.
 for n in range(len(picks)):
