@@ -1,38 +1,38 @@
 # Notes
 
 ## Open questions
-- **Do names matter when a folder's "contents all exist in another one"?** We say no. Each file
-  needs a copy somewhere below the other folder, under any name. Identical folders do need the same
-  names.
-- **Can the other folder be one above it,** as when photos/backup repeats photos? We say yes, if at
-  least one of the copies lies directly in that folder. Without that condition, copies scattered
-  over the whole drive would make its top a container. The condition isn't applied to a folder
-  that's above only some of a set of identical ones, or that's kept in place of an extra container.
-- **May a kept folder lose files to other findings?** We say yes. If photos contains picks, and
-  photos/2019 is an extra copy of archive/2019, both are reported. No contents are lost, but a kept
-  folder can end up empty. The alternative is to leave kept folders whole, and report less waste.
-- **Is a file unchanging if Linux won't say whether it has a writer?** We say yes, if its size and
-  times stay the same. Otherwise nothing of another user's, or on a network disk, could be reported.
-- **May a copy on another file system justify an extra?** We say yes, if both were named, though a
-  mount that makes up inode numbers could be showing the same files. The alternative is to match
-  only within each file system.
-- **Is a repeat within the kept folder of a pair a match "inside" the pair?** We say no. It wastes
-  space that the pair doesn't account for, so it's listed, once, by its names in the kept folder.
-- **May a run move access times?** We say yes. Stet can't open a file with O_NOATIME, which only
-  works for the file's owner or root anyway. Setting the time back would be a write, and would move
-  the change time that backup tools watch. To keep them, scan a read-only or `noatime` mount.
+- **Is a comparison by way of a third file "a full comparison with the kept folder's file"?** We say
+  yes, as for extras. Each copy is compared in full with the first of its group. Comparing every
+  pair as well would read the files again.
+- **Does a near finding outrank one between subfolders that hold none of its matches,** as when a
+  subfolder was renamed? We say no. That's listed as a pair of folders, and not file by file.
+- **Which files are "unmatched" when two kept folders tie?** We say those of each kept folder that
+  the near one doesn't have. The alternative is to compare the two kept folders with each other.
 
 ## Rules that must always hold
 1. Two files are called duplicates only after all their bytes were compared.
 2. Two names for one file never count as waste, and no space is counted twice.
-3. A folder with an unreadable or changing entry is never called redundant.
-4. If I remove everything that the report calls extra, I still have a copy of every file.
-5. Nothing inside a folder that's reported as extra is listed again.
+3. A folder with an unreadable or changing entry is never called redundant, or near.
+4. If I remove every extra, and everything in every near folder except its `diff` and `only` files,
+   I still have a copy of every file. That also holds if I act on only some findings.
+5. Nothing inside a folder that's reported as extra is listed again, nor are a near one's matches.
 6. Folders come before single files, and the largest waste comes first in each.
 7. The program writes nothing to the drive: no contents, names, owners, modes or times. Linux itself
    may move the access time of a file, a folder or a link that it reads, as for any reader.
+8. A file is left off the `diff` and `only` lines only after a full comparison with the kept
+   folder's file, or as another name for it.
+9. The total waste is exactly what the removal in rule 4 frees.
 
 ## Other rules
+- Names don't matter when a folder's contents all exist in another. Identical folders do need the
+  same names.
+- A container can be above the contained folder, if at least one of the copies lies directly in it.
+  That condition isn't applied to a folder that's above only some of a set of identical ones, or
+  that's kept in place of an extra container.
+- A kept folder may lose files to other findings, and can even end up empty.
+- If Linux won't say whether a file has a writer, it's unchanging if its size and times stay.
+- A copy on another file system can justify an extra, if both were named.
+- A repeat within the kept folder of a pair is listed, once, by its names in the kept folder.
 - Of identical copies, the kept one is in a folder that's already kept, or else has the most space
   hard-linked outside the scan, or else is in the folder named first, nearest its top, and first by
   name. A named folder counts as such even if it's inside one that's named later.
@@ -54,8 +54,25 @@
   even if it wastes 0 B, as when it has a name outside the scan.
 - A file's space is its size, or what it takes on the disk if that's less, as for a sparse file.
 - A file counts as changing if some program has it open for writing when it's about to be compared,
-  or if it's repeated, at its last check.
+  or if it's repeated or in a near folder, at its last check.
 - The report is true as of each entry's last check, which comes after all the comparisons. That
   goes by the printed path, so all that's in a named folder that was moved or replaced has changed.
 - A folder that's named twice, is inside another that's named, or is bind-mounted is scanned once.
 - Paths are quoted for a shell. One with control characters, or that isn't UTF-8, is shown as $'…'.
+
+## Rules for near folders
+- Of two folders that are near each other, the kept one is in the folder named first, or else has
+  the most recently modified unmatched file, or else is chosen as for identical copies. A symbolic
+  link has its own time.
+- Given a choice of kept folders, it's one that isn't near or inside a near one, or else leaves the
+  fewest unmatched files, or else is chosen as above.
+- Where those rules would go round in a circle, one folder of the circle isn't reported as near.
+- A folder that can be reported as identical or contained is extra, and is then neither near nor a
+  near finding's `keep`. The kept one of identical folders can be near, and so can a container.
+- Only the outermost near folder is reported. A subfolder that has some of its matches is never
+  extra. If it has unmatched files too, it can be the `keep` for a folder outside the pair.
+- A near folder's unmatched files can be in other findings, as `keep` or as `extra`.
+- A folder that could never be extra is never near. To tell, the unmatched files of a folder that
+  would be near are opened, and checked for writers, even if they have no copy.
+- An unreadable or changing entry in the kept folder matches nothing, and makes a `diff` line. So
+  does a folder or a pipe at that path. What's below an unreadable folder makes `only` lines.
