@@ -10,7 +10,7 @@ fn two_copies() -> Tree {
   top = drive.add(none, "top", :folder(stamp))
   for name in ["a", "b"] {
     folder = drive.add(top, name, :folder(stamp))
-    _ = drive.add(folder, "link", :link(['x']))
+    _ = drive.add(folder, "link", :link(['x'], time))
     drive.close(folder)
   }
 
@@ -46,7 +46,7 @@ fn tree_of(words: Str) -> Tree {
     } else if word.strip_suffix("(") is some(name) {
       open.push(drive.add(parent, name, :folder(stamp)))
     } else if word.cut('=') is (name, some(target)) {
-      _ = drive.add(parent, name, :link(copy target.bytes))
+      _ = drive.add(parent, name, :link(copy target.bytes, time))
     } else {
       _ = drive.add(parent, word, :other)
     }

@@ -22,7 +22,7 @@ pub spec fn is_led_by(groups: [List<FileId>], leader: FileId, file: FileId) -> B
 // name, or files that have one leader.
 pub spec fn are_alike(tree: Tree, groups: [List<FileId>], one: Entry, other: Entry) -> Bool {
   one.problem is none and other.problem is none and match (one.kind, other.kind) {
-    (:link(a), :link(b)) => a == b
+    (:link(a, _), :link(b, _)) => a == b
     (:file(a), :file(b)) if tree.is_empty_file(a) or tree.is_empty_file(b) =>
       tree.is_empty_file(a) and tree.is_empty_file(b) and one.name == other.name
     (:file(a), :file(b)) => any leader: FileId {
@@ -63,7 +63,7 @@ fn content_of(tree: Tree, like: [FileId], entry: Entry) -> Content? {
     _ if entry.problem is not none => none
     :file(file) if tree.files[file].stamp.size == 0 => :empty_file(entry.name)
     :file(file) => :bytes(like[file])
-    :link(target) => :link(target)
+    :link(target, _) => :link(target)
     :folder(_) | :other => none
   }
 }
@@ -75,7 +75,7 @@ pub fn Contents.of(tree: Tree, groups: [List<FileId>]) -> Contents {
   // An entry has a number exactly when it's a file or a link that had no problem.
   claim every id, entry in tree.entries {
     (result.of_entry[id] is not none)
-      == (entry.problem is none and entry.kind is :file(_) | :link(_))
+      == (entry.problem is none and entry.kind is :file(_) | :link(_, _))
   }
 
   claim result.is_true_to(tree, groups)

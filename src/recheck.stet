@@ -32,7 +32,7 @@ pub fn wait_for_stamps_to_settle(tree: Tree) {
 fn is_as_scanned(tree: Tree, id: EntryId, found: Found) -> Bool {
   match tree.entries[id].kind {
     :file(file) => found is :file(metadata) and Stamp.of(metadata) == tree.files[file].stamp
-    :link(target) => found is :link(_, now) and now == target
+    :link(target, _) => found is :link(_, now) and now == target
     :folder(_) | :other => true  // A folder has its own check, and the others match nothing.
   }
 }

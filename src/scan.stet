@@ -141,7 +141,7 @@ fn Scanner.add(edit self, parent: EntryId, listed: Listed) -> EntryId {
   kind: Kind = match found {
     :folder(stamp) => :folder(stamp)
     :file(metadata) => :file(@file_id(metadata))
-    :link(_, target) => :link(target)
+    :link(metadata, target) => :link(target, metadata.modified)
     :other | :failed(_) => :other
   }
 

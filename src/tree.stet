@@ -36,7 +36,7 @@ pub fn Problem.of(reason: FsError) -> Problem {
 }
 
 // `other` is a pipe, a socket, a device, or an entry that couldn't be examined.
-pub type Kind = folder(Stamp) | file(FileId) | link(target: List<u8>) | other
+pub type Kind = folder(Stamp) | file(FileId) | link(target: List<u8>, modified: FileTime) | other
 
 pub data Entry {
   name: Text,  // for a top folder, its path as the user gave it
@@ -171,9 +171,23 @@ pub fn Tree.file_with_bytes(self, id: EntryId) -> FileId? {
   if @entries[id].kind is :file(file) and @files[file].stamp.size > 0 { file } else { none }
 }
 
+// Returns when a file or a link was last modified.
+pub fn Tree.modified(self, id: EntryId) -> FileTime? {
+  match @entries[id].kind {
+    :file(file) => @files[file].stamp.modified
+    :link(_, modified) => modified
+    :folder(_) | :other => none
+  }
+}
+
 // Returns true if `id` is `folder`, or is below it.
 pub fn Tree.holds(self, folder: EntryId, id: EntryId) -> Bool {
   folder <= id < @entries[folder].end
+}
+
+// Returns true if either entry holds the other.
+pub fn Tree.overlap(self, one: EntryId, other: EntryId) -> Bool {
+  @holds(one, other) or @holds(other, one)
 }
 
 pub fn Tree.children(self, folder: EntryId) -> List<EntryId> {
