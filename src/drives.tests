@@ -61,3 +61,55 @@ pub fn id_of(tree: Tree, path: Str) -> EntryId {
 
   panic("no such entry")
 }
+
+// Versions of one project are drawn in these folders, some of which are inside others.
+pub table Home | path: Str {
+  a            | "a"
+  b            | "b"
+  c            | "c"
+  e            | "e"
+  a_j          | "a/j"
+  b_j          | "b/j"
+  c_j          | "c/j"
+  a_k          | "a/k"
+}
+
+// What a version has in place of one of the project's files.
+pub type Edit = rewritten | rewritten_later | removed | renamed | hard_link | symlink | empty
+
+type Edits = List<(u8, Edit)> where it.size <= 3
+
+pub data Version { home: Home, is_small: Bool, edits: Edits }
+
+pub type Versions = List<Version> where it.size <= 6
+
+const project = ["p", "q", "s/r", "s/t", "s/u", "s/v", "s/w", "x", "y", "z"]
+
+// Returns the words for `make`. A folder that's drawn twice gets its first version.
+pub fn words_of(versions: [Version]) -> List<Text> {
+  var words = List<Text>(), homes = List<Home>(), originals = Map<Text, Text>()
+  for version in versions {
+    if homes.has(version.home) { continue }
+    homes.push(version.home)
+    size = if version.is_small { 5 } else { project.size }
+    for index, name in project[..size] {
+      path = "{version.home.path}/{name}"
+      change = version.edits.first_where(((choice, _)) => Int(choice) % size == index)?.1
+      words.push(match change {
+        some(:rewritten) => "{path}=old@{homes.size % 2}"
+        some(:rewritten_later) => "{path}=new{homes.size}@{homes.size}"
+        some(:removed) => continue
+        some(:renamed) => "{path}2={name}"
+        some(:symlink) => "{path}>elsewhere"
+        some(:empty) => "{path}="
+        some(:hard_link) if originals.get(name) is some(original) => "{path}:{original}"
+        some(:hard_link) | none => {
+          _ = originals.get_or_insert(name, path)
+          "{path}={name}"
+        }
+      })
+    }
+  }
+
+  words
+}
