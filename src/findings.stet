@@ -37,16 +37,9 @@ type Planner {
 
 fn Planner.remains(self, id: EntryId) -> Bool { @roles[id] is not :extra(_) }
 
-// Returns the entry that's best to keep. It's one in a folder that's already kept, if possible, and
-// then one whose removal would free the least, because its files have names outside the scan.
 fn Planner.best_to_keep(self, entries: [EntryId]) -> EntryId {
-  entries.min_by(id => {
-    linked_space = @tree.files_at(id).sum(file => {
-      if @tree.files[file].is_linked_outside() { @tree.files[file].space } else { 0 }
-    })
-
-    (@roles[id] is not :kept, -linked_space, @tree.entries[id].rank, @tree.entries[id].depth, id)
-  }) else panic("a set of copies isn't empty")
+  entries.min_by(id => folders.keeping_order(@tree, id, @roles[id] is :kept))
+    else panic("a set of copies isn't empty")
 }
 
 // Returns true if some file at `id` has no other name in `kept` that counts.

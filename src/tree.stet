@@ -200,6 +200,17 @@ pub fn Tree.children(self, folder: EntryId) -> List<EntryId> {
   children
 }
 
+// Returns the folders above an entry, the nearest first.
+pub fn Tree.ancestors(self, id: EntryId) -> List<EntryId> {
+  var ancestors = List<EntryId>(), at = id
+  while @entries[at].parent is some(parent) {
+    ancestors.push(parent)
+    at = parent
+  }
+
+  ancestors
+}
+
 // Returns the file of each name that's at or below this entry.
 pub fn Tree.files_at(self, id: EntryId) -> List<FileId> {
   @entries[id..@entries[id].end].filter_map(entry => {

@@ -1,0 +1,148 @@
+// Decides which folders are reported as near, and which folder is kept for each. A kept folder can
+// be near another in turn, but that never leads back to where it began, so the last has the files.
+import bitset { BitSet }
+import ./folders { KeepingOrder }
+import ./likeness { Listings }
+import ./neighbors { Neighbors }
+import ./tree { EntryId }
+
+pub data Pair { near: EntryId, kept: EntryId }
+
+// What the findings of other kinds say of a folder, or of one above it.
+pub type Standing = free | kept | extra
+
+type Progress = waiting | started | done
+
+type Pairer {
+  listings: read Listings,
+  standings: [Standing],
+  pairs: List<Pair> = [],
+  pair_of: List<Size?>,  // for each entry, the pair whose near folder has it
+  pairs_below: Map<EntryId, List<Size>> = Map(),  // by each folder that's above their near ones
+  relied_on: BitSet = BitSet.new(),  // all that has overlapped a pair's kept folder
+}
+
+// Returns true if the files in `kept` might, by the pairs so far, have their copies in `folder`.
+fn Pairer.leads_back(self, kept: EntryId, folder: EntryId) -> Bool {
+  if not @relied_on.has(folder) { return false }
+
+  var waiting: List<EntryId> = [kept], opened = Set<EntryId>()
+  while waiting.pop() is some(at) {
+    if @listings.tree.overlap(at, folder) { return true }
+    if @pair_of[at] is some(pair) {
+      waiting.push(@pairs[pair].kept)
+    } else if @pairs_below.get(at) is some(below) and opened.add(at) {
+      for pair in below { waiting.push(@pairs[pair].kept) }
+    }
+  }
+
+  false
+}
+
+fn Pairer.rely_on(edit self, kept: EntryId) {
+  _ = @relied_on.add_range(kept, @listings.tree.entries[kept].end)
+  for above in @listings.tree.ancestors(kept) { @relied_on.add(above) }
+}
+
+fn Pairer.add(edit self, near: EntryId, kept: EntryId) {
+  tree = @listings.tree
+  @pair_of[near..tree.entries[near].end].fill(@pairs.size)
+  for above in tree.ancestors(near) { @pairs_below.get_or_insert(above, []).push(@pairs.size) }
+  @pairs.push(Pair { near, kept })
+  @rely_on(kept)
+}
+
+// The folder for which this is least is better to keep. Its files are matched against `other`.
+fn Pairer.preference(
+  self,
+  folder: EntryId,
+  other: EntryId,
+) -> (Size, Bool, Int, Int, KeepingOrder) {
+  rank = @listings.tree.entries[folder].rank
+  order = folders.keeping_order(@listings.tree, folder, @standings[folder] is :kept)
+  match @listings.newest_unmatched(folder, other) {
+    some(time) => (rank, false, ~time.seconds, ~time.subsecond_nanos, order)
+    none => (rank, true, 0, 0, order)
+  }
+}
+
+// Given that `folder` is near `kept`, returns false if that's mutual and it's the better to keep.
+fn Pairer.yields_to(self, folder: EntryId, kept: EntryId) -> Bool {
+  @listings.unmatched_if_near(kept, folder) is none
+    or @preference(kept, folder) < @preference(folder, kept)
+}
+
+// Pairs each outermost folder that's near with the first kept folder that will do.
+fn Pairer.pair_up(edit self, edit neighbors: Neighbors) {
+  tree = @listings.tree
+  var progress = List.filled(tree.entries.size, Progress.waiting), stack = List<EntryId>()
+  for id in 0..tree.entries.size {
+    if progress[id] is :waiting { stack.push(id) }
+    while stack.last() is some(folder) {
+      progress[folder] = :started
+      can_be_near = @standings[folder] is not :extra and @pair_of[folder] is none
+      if can_be_near
+          and neighbors.find(folder, (other, _) => {
+            @yields_to(folder, other) and not @leads_back(other, folder)
+          }) is some(kept) {
+        // The folders above the kept one go first, since their pairs would outrank this one.
+        above = tree.ancestors(kept).filter(outer => progress[outer] is not :done)
+        if not above.is_empty() and above.all(outer => progress[outer] is :waiting) {
+          for outer in above { progress[outer] = :started }
+          stack.extend(above)
+          continue
+        }
+
+        @add(folder, kept)
+      }
+
+      progress[folder] = :done
+      _ = stack.pop()
+    }
+  }
+}
+
+// Returns the best folder to keep for a near one, of those that the search can find.
+fn Pairer.best_kept(self, edit neighbors: Neighbors, near: EntryId) -> EntryId? {
+  var found = List<((Size, Size), EntryId)>()
+  _ = neighbors.find(near, (other, unmatched) => {
+    found.push(((unmatched, @listings.tree.entries[other].rank), other))
+    false
+  })
+
+  found.sort()
+  for tied in found.chunks_by(((closeness, _)) => closeness) {
+    var ids = tied.map(((_, id)) => id).filter(id => @pair_of[id] is none or @yields_to(near, id))
+    if ids.size > 1 {
+      ids = ids.map(id => (@preference(id, near), id)).sorted().map(((_, id)) => id)
+    }
+
+    if ids.first_where(id => not @leads_back(id, near)) is some(best) { return best }
+  }
+
+  none
+}
+
+// Returns the pairs. No near folder is inside another, and no folder of a pair is extra.
+pub fn choose(listings: Listings, standings: [Standing]) -> List<Pair> {
+  var pairer = Pairer { listings, standings, pair_of: List.filled(standings.size, none) }
+  var among_all = Neighbors.among(listings, standings.map(standing => standing is not :extra))
+  pairer.pair_up(edit among_all)
+
+  // Only now is it known which folders aren't near themselves, and so are better to keep.
+  is_whole = List.filled_by(standings.size, id => {
+    standings[id] is not :extra and pairer.pair_of[id] is none
+  })
+
+  var among_whole = Neighbors.among(listings, is_whole)
+  for index in 0..pairer.pairs.size {
+    near = pairer.pairs[index].near
+    kept = pairer.best_kept(edit among_whole, near)
+      else pairer.best_kept(edit among_all, near)
+      else panic("the first kept folder still will do")
+    pairer.pairs[index].kept = kept
+    pairer.rely_on(kept)
+  }
+
+  take pairer.pairs
+}
