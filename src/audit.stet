@@ -1,6 +1,7 @@
 // A last check that the findings are safe to act on. It shares no logic with the search for them.
 import ./contents { ContentId, Contents }
 import ./findings { Finding }
+import ./likeness { Near }
 import ./tree { EntryId, Tree }
 
 pub spec fn is_removed(tree: Tree, extras: [EntryId], id: EntryId) -> Bool {
@@ -75,9 +76,62 @@ spec fn has_right_kind(tree: Tree, finding: Finding, id: EntryId) -> Bool {
   if finding.relation is :same_file { entry.kind is :file(_) } else { entry.kind is :folder(_) }
 }
 
-// The finding's entries are what its heading calls them. Its extras are always identical to each
-// other, and unless they're only contained in the kept entry, to that too.
+// The path from `a_top` down to `a` has the same names as the one from `b_top` down to `b`.
+pub spec fn have_one_path(
+  tree: Tree,
+  a_top: EntryId,
+  a: EntryId,
+  b_top: EntryId,
+  b: EntryId,
+) -> Bool {
+  decreases a
+
+  if a == a_top or b == b_top { return a == a_top and b == b_top }
+  one = tree.entries.get(a) else return false
+  other = tree.entries.get(b) else return false
+  (some(one_parent), some(other_parent)) = (one.parent, other.parent) else return false
+  one.name == other.name
+    and one_parent < a
+    and have_one_path(tree, a_top, one_parent, b_top, other_parent)
+}
+
+// The near folder is apart from the kept one, and nothing in it has a problem. The finding's extras
+// are just its files and links that have no `diff` or `only` line.
+pub spec fn lists_the_rest(tree: Tree, finding: Finding, near: Near) -> Bool {
+  folder = tree.entries.get(near.folder) else return false
+  kept = tree.entries.get(finding.kept) else return false
+  (folder.end <= finding.kept or kept.end <= near.folder)
+    and (every extra in finding.extras { near.folder <= extra < folder.end })
+    and every id, entry in tree.entries {
+      if near.folder <= id < folder.end {
+        is_listed = any line in near.unmatched { line.file == id }
+        entry.problem is none and match entry.kind {
+          :folder(_) => not finding.extras.has(id)
+          :file(_) | :link(_, _) => entry.end == id + 1 and finding.extras.has(id) != is_listed
+          :other => false
+        }
+      }
+    }
+}
+
+// Each of the extras has a copy at the same path in the kept folder.
+pub spec fn match_by_path(tree: Tree, contents: Contents, finding: Finding, near: Near) -> Bool {
+  finding.extras.size == near.matches.size and every at, found in near.matches {
+    found.file == finding.extras[at]
+      and contents.of_entry.get(found.file) is some(some(content))
+      and contents.of_entry.get(found.twin) is some(some(twin_content))
+      and content == twin_content
+      and have_one_path(tree, near.folder, found.file, finding.kept, found.twin)
+  }
+}
+
+// The finding's entries are what its heading calls them. Except in a near folder, its extras are
+// identical to each other, and unless they're only contained in the kept entry, to that too.
 spec fn fits_heading(tree: Tree, contents: Contents, finding: Finding) -> Bool {
+  if finding.relation is :near(near) {
+    return lists_the_rest(tree, finding, near) and match_by_path(tree, contents, finding, near)
+  }
+
   first = finding.extras.first() else return false
   model = if finding.relation is :contained { first } else { finding.kept }
   has_right_kind(tree, finding, finding.kept) and every extra in finding.extras {
@@ -200,15 +254,71 @@ fn is_identical(tree: Tree, contents: Contents, a: EntryId, b: EntryId) -> Bool 
   true
 }
 
+fn is_at_same_path(tree: Tree, a_top: EntryId, a: EntryId, b_top: EntryId, b: EntryId) -> Bool {
+  claim if result { have_one_path(tree, a_top, a, b_top, b) }
+
+  var one = a, other = b
+  while one != a_top and other != b_top {
+    invariant have_one_path(tree, a_top, a, b_top, b)
+      == have_one_path(tree, a_top, one, b_top, other)
+
+    one_parent = tree.entries[one].parent else return false
+    other_parent = tree.entries[other].parent else return false
+    if one_parent >= one or tree.entries[one].name != tree.entries[other].name { return false }
+    one = one_parent
+    other = other_parent
+  }
+
+  one == a_top and other == b_top
+}
+
+fn is_matched_by_path(tree: Tree, contents: Contents, finding: Finding, near: Near) -> Bool {
+  claim if result { match_by_path(tree, contents, finding, near) }
+
+  finding.extras == near.matches.map(found => found.file) and near.matches.all(found => {
+    contents.of_entry[found.file] is not none
+      and contents.of_entry[found.file] == contents.of_entry[found.twin]
+      and is_at_same_path(tree, near.folder, found.file, finding.kept, found.twin)
+  })
+}
+
+fn is_rest_listed(tree: Tree, finding: Finding, near: Near) -> Bool {
+  claim if result { lists_the_rest(tree, finding, near) }
+
+  if tree.overlap(near.folder, finding.kept) { return false }
+  if not finding.extras.all(extra => tree.holds(near.folder, extra)) { return false }
+
+  extras = Set.of(finding.extras)
+  listed = Set.of(near.unmatched.map(line => line.file))
+  for id in near.folder..tree.entries[near.folder].end {
+    entry = tree.entries[id]
+    is_right = match entry.kind {
+      :folder(_) => not extras.has(id)
+      :file(_) | :link(_, _) => entry.end == id + 1 and extras.has(id) != listed.has(id)
+      :other => false
+    }
+
+    if entry.problem is not none or not is_right { return false }
+  }
+
+  true
+}
+
 fn is_right_kind(tree: Tree, finding: Finding, id: EntryId) -> Bool {
   kind = tree.entries[id].kind
-  if finding.relation.is_of_files { kind is :file(_) } else { kind is :folder(_) }
+  if finding.relation is :same_file { kind is :file(_) } else { kind is :folder(_) }
 }
 
 fn is_true(tree: Tree, contents: Contents, finding: Finding) -> Bool {
   require contents.of_entry.size == tree.entries.size
   claim if result { kept_has_copies(tree, contents, finding) }
   claim if result { fits_heading(tree, contents, finding) }
+
+  if finding.relation is :near(near) {
+    return is_rest_listed(tree, finding, near)
+      and is_matched_by_path(tree, contents, finding, near)
+      and has_copies(tree, contents, finding)
+  }
 
   first = finding.extras.first() else return false
   model = if finding.relation is :contained { first } else { finding.kept }

@@ -1,5 +1,6 @@
 import system { FileTime }
 import ./findings { Relation }
+import ./likeness { Match, Unmatched }
 import ./tree { Stamp }
 
 // The entries are the top (0), a (1), a/link (2), b (3), b/link (4) and a pipe (5).
@@ -106,4 +107,57 @@ test "a kept entry isn't extra in another finding, and a heading fits its entrie
   expect not accepts(words, [(:same_folder, "a b"), (:same_folder, "b c")])
   expect not accepts(words, [(:same_file, "a b")])
   expect not accepts(words, [(:same_folder, each("a/x b/x", "a"))])
+}
+
+// Audits near findings. Each is the kept folder and the near one, and then `file:twin` for each
+// match, and the path of each unmatched file.
+fn accepts_near(words: Str, said: [Str]) -> Bool {
+  drive = tree_of(words)
+  all_paths = List.filled_by(drive.entries.size, id => drive.path_below_top(id))
+  found = said.map(paths => {
+    ids = paths.words().map(word => {
+      word.split(':').map(path => all_paths.find(path) else panic("no such entry"))
+    })
+
+    var near = Near { folder: ids[1][0] }
+    for line in ids[2..] {
+      if line is [file, twin] {
+        near.matches.push(Match { file, twin })
+      } else {
+        near.unmatched.push(Unmatched { file: line[0], difference: :only })
+      }
+    }
+
+    extras = near.matches.map(one => one.file)
+    Finding { relation: :near(near), kept: ids[0][0], extras, waste: 0, has_hard_links: false }
+  })
+
+  passes(drive, Contents.of(drive, []), found)
+}
+
+test "each file in a near folder has a line, or else a copy at its path in the kept one" {
+  words = "a( s( x=1 ) t( x=1 ) v=1 y=2 z=3 ) b( s( x=1 ) w=1 y=2 z=4 ) c( y=2 )"
+  expect accepts_near(words, ["a b b/s/x:a/s/x b/y:a/y b/w b/z"])
+  expect not accepts_near(words, [
+    each(
+      "a b b/s/x:a/s/x b/y:a/y b/w",
+      "a b b/s/x:a/s/x b/y:a/y b/w b/y b/z",
+      "a b b/s/x:a/s/x b/y:a/y b/z:a/z b/w",
+      "a b b/s/x:a/s/x b/w:a/v b/y:a/y b/z",
+      "a b b/s/x:a/t/x b/y:a/y b/w b/z",
+      "a b b/s/x:a/s/x b/y:c/y b/w b/z",
+      "a b b/s/x:a/s/x b/y:a/y c/y:a/y b/w b/z",
+    ),
+  ])
+}
+
+test "a near folder has no pipe, and isn't inside the kept one" {
+  expect not accepts_near("a( x=1 ) b( p x=1 )", ["a b b/x:a/x b/p"])
+  expect not accepts_near("a( b( x=1 y=2 ) x=1 )", ["a a/b a/b/x:a/x a/b/y"])
+}
+
+test "a kept folder can be near another, but not the one that it's kept for" {
+  words = "a( x=1 y=2 ) b( x=1 y=3 ) c( x=1 y=4 )"
+  expect accepts_near(words, ["b a a/x:b/x a/y", "c b b/x:c/x b/y"])
+  expect not accepts_near("a( x=1 y=2 ) b( x=1 y=3 )", ["b a a/x:b/x a/y", "a b b/x:a/x b/y"])
 }

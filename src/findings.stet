@@ -4,14 +4,11 @@ import ./containers { Containers }
 import ./contents { Contents }
 import ./folders { Twins }
 import ./ledger
+import ./likeness { Near }
 import ./tree { EntryId, Tree }
 
-// How each extra entry relates to the kept one.
-pub table Relation | is_of_files: Bool {
-  same_folder      | false
-  contained        | false
-  same_file        | true
-}
+// How each extra entry relates to the kept one. A near folder's extras are its matching files.
+pub type Relation = same_folder | contained | near(Near) | same_file
 
 pub data Finding {
   relation: Relation,
@@ -222,7 +219,7 @@ pub fn find(tree: Tree, contents: Contents) -> List<Finding> {
 
   var found = with_wastes(tree, choose(tree, contents))
   spec unsorted = found
-  found.sort_by(finding => (finding.relation.is_of_files, -finding.waste, finding.extras[0]))
+  found.sort_by(finding => (finding.relation is :same_file, -finding.waste, finding.extras[0]))
   proof ledger.order_is_ignored(tree, removals_of(found), removals_of(unsorted))
   found
 }

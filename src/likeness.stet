@@ -154,3 +154,33 @@ pub fn Listings.newest_unmatched(self, folder: EntryId, other: EntryId) -> FileT
 
   newest
 }
+
+// An unmatched file is `diff` if something was found at its path in the kept folder.
+pub type Difference = diff | only
+
+pub data Match { file: EntryId, twin: EntryId }
+pub data Unmatched { file: EntryId, difference: Difference }
+
+// A near folder, and what the kept one has for each of its files.
+pub data Near {
+  folder: EntryId,
+  matches: List<Match> = [],        // in ascending order
+  unmatched: List<Unmatched> = [],  // in byte order of path
+}
+
+pub fn Listings.compare(self, folder: EntryId, kept: EntryId) -> Near {
+  var near = Near { folder }
+  _ = @walk(folder, kept, (file, counterpart) => {
+    match counterpart {
+      :same(twin) => near.matches.push(Match { file, twin })
+      :different => near.unmatched.push(Unmatched { file, difference: :diff })
+      :nothing => near.unmatched.push(Unmatched { file, difference: :only })
+    }
+
+    true
+  })
+
+  near.matches.sort_by_int(found => found.file)
+  near.unmatched.sort_by(line => system.raw_name_bytes(@tree.path_below_top(line.file)))
+  near
+}

@@ -67,3 +67,14 @@ test "the newest unmatched file can be a link, and is never a match" {
   expect listings.newest_unmatched(b, a) == FileTime.from_seconds(4)
   expect listings.newest_unmatched(c, a) is none
 }
+
+test "unmatched files are in byte order of path, and are diff if anything is at that path" {
+  make("a/p,z a/s/x a/s.txt=1 a/t/x a/u=1 a/v=1 a/w/x b/p b/s/x=2 b/t=x b/u/x b/v| b/w/x")
+  file_details.chmod("d/b/w", 0)
+  (tree, contents) = scanned()
+  near = Listings.new(tree, contents, default_limit).compare(id_of(tree, "a"), id_of(tree, "b"))
+  expect near.matches == [Match { file: id_of(tree, "a/p"), twin: id_of(tree, "b/p") }]
+  expect near.unmatched.map(line => "{line.difference.name} {tree.path_below_top(line.file)}") == [
+    "only a/s.txt", "diff a/s/x", "only a/t/x", "diff a/u", "diff a/v", "only a/w/x", "only a/z",
+  ]
+}

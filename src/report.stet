@@ -48,6 +48,10 @@ fn heading(tree: Tree, finding: Finding) -> Text {
     :contained if finding.extras.size == 1 =>
       "a folder whose contents all exist in another ({files})"
     :contained => "identical folders whose contents all exist in another ({files} each)"
+    :near(near) => {
+      all = (near.matches.size + near.unmatched.size).with_noun("file")
+      "nearly the same folders ({near.matches.size.with_commas()} of {all} match)"
+    }
     :same_file => "identical files"
   }
 }
@@ -55,7 +59,15 @@ fn heading(tree: Tree, finding: Finding) -> Text {
 fn finding_text(tree: Tree, finding: Finding) -> Text {
   var text = "{size_text(finding.waste)} wasted: {heading(tree, finding)}\n"
   text.add("  keep   {quoted(tree.path(finding.kept))}\n")
-  for extra in finding.extras { text.add("  extra  {quoted(tree.path(extra))}\n") }
+  if finding.relation is :near(near) {
+    text.add("  near   {quoted(tree.path(near.folder))}\n")
+    for line in near.unmatched {
+      text.add("  {line.difference.name}   {quoted(tree.path(line.file))}\n")
+    }
+  } else {
+    for extra in finding.extras { text.add("  extra  {quoted(tree.path(extra))}\n") }
+  }
+
   if finding.has_hard_links {
     text.add("  (hard links: a file's space is freed only with its last name)\n")
   }

@@ -29,13 +29,19 @@ fn outline(surveyed: (Tree, List<Finding>)) -> List<Text> {
   (tree, all) = surveyed
   all.map(finding => {
     extras = finding.extras.map(id => tree.path_below_top(id)).join(" ")
+    kept = tree.path_below_top(finding.kept)
     sign = match finding.relation {
+      :near(near) => {
+        lines =
+          near.unmatched.map(line => "{line.difference.name} {tree.path_below_top(line.file)}")
+        return "{finding.waste}: {kept} ~ {tree.path_below_top(near.folder)}, {lines.join(", ")}"
+      }
       :same_folder => "=="
       :contained => "has"
       :same_file => "="
     }
 
-    "{finding.waste}: {tree.path_below_top(finding.kept)} {sign} {extras}"
+    "{finding.waste}: {kept} {sign} {extras}"
   })
 }
 
