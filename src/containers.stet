@@ -15,16 +15,6 @@ pub type Containers {
   holders: Map<ContentId, BitSet>,
 }
 
-fn folders_above(tree: Tree, ids: [EntryId]) -> BitSet {
-  var above = BitSet.new()
-  for id in ids {
-    var at = id
-    while tree.entries[at].parent is some(folder) and above.add(folder) { at = folder }
-  }
-
-  above
-}
-
 pub fn Containers.new(tree: Tree, contents: Contents) -> Containers {
   var duplicates_by_parent = Set<(EntryId, ContentId)>()
   for id, entry in tree.entries {
@@ -37,7 +27,7 @@ pub fn Containers.new(tree: Tree, contents: Contents) -> Containers {
   var holders = Map<ContentId, BitSet>()
   for content, copies in contents.copies {
     if copies.size > tree.entries.size / common_one_in {
-      holders[content] = folders_above(tree, copies)
+      holders[content] = tree.folders_above(copies)
     }
   }
 

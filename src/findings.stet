@@ -1,10 +1,12 @@
 // Decides which entries are extra, and which are kept in their place. Folders are settled from the
 // top down, and what's extra isn't named in any later finding.
+import bitset { BitSet }
 import ./containers { Containers }
 import ./contents { Contents }
 import ./folders { Twins }
 import ./ledger
-import ./likeness { Near }
+import ./likeness { Limit, Listings, Near }
+import ./pairing { Pair, Standing }
 import ./tree { EntryId, Tree }
 
 // How each extra entry relates to the kept one. A near folder's extras are its matching files.
@@ -21,21 +23,69 @@ pub data Finding {
 // A finding whose waste isn't known yet.
 data Choice { relation: Relation, kept: EntryId, extras: List<EntryId> }
 
-// What the choices so far say of an entry, or of a folder above it.
-type Role = undecided | kept | extra(choice: Size)
+// What the choices so far say of an entry, or of a folder above it. In a near folder, all is
+// `matched` but the unmatched files and the folders above them.
+type Role = undecided | kept | extra(choice: Size) | matched(choice: Size)
 
 type Planner {
   tree: read Tree,
   contents: read Contents,
   roles: List<Role>,
-  is_linked: List<Bool>,  // whether an earlier try found the entry to be only hard links
+  is_linked: List<Bool> = [],  // whether an earlier try found the entry to be only hard links
   choices: List<Choice> = [],
+  pinned: BitSet = BitSet.new(),   // the folders of the near pairs, and those above them
+  hollow: BitSet = BitSet.new(),   // the folders above a near one's matching files
+  last_twins: List<EntryId> = [],  // for each such file, the copy at the end of its chain of pairs
 }
 
-fn Planner.remains(self, id: EntryId) -> Bool { @roles[id] is not :extra(_) }
+fn Planner.new(tree: Tree, contents: Contents) -> Planner {
+  Planner { tree, contents, roles: List.filled(tree.entries.size, Role.undecided) }
+}
+
+fn Planner.remains(self, id: EntryId) -> Bool { @roles[id] is :undecided | :kept }
+
+fn Planner.may_be_extra(self, id: EntryId) -> Bool { not @pinned.has(id) and not @hollow.has(id) }
+
+fn Planner.mark_kept(edit self, first: EntryId, end: EntryId) {
+  for edit role in @roles[first..end] {
+    if role is :undecided { role = :kept }
+  }
+}
+
+// Makes the choices of near folders, which come before all the others.
+fn Planner.record_near(edit self, listings: Listings, pairs: [Pair]) {
+  var unmatched = List<EntryId>()
+  @last_twins = List.filled_by(@tree.entries.size, id => id)
+  for pair in pairs {
+    near = listings.compare(pair.near, pair.kept)
+    for found in near.matches { @last_twins[found.file] = found.twin }
+    for line in near.unmatched { unmatched.push(line.file) }
+    extras = near.matches.map(found => found.file)
+    @roles[pair.near..@tree.entries[pair.near].end].fill(:matched(@choices.size))
+    @choices.push(Choice { relation: :near(near), kept: pair.kept, extras })
+  }
+
+  for id in @tree.folders_above(unmatched).list() + unmatched { @roles[id] = :undecided }
+
+  // A kept folder gets no mark of its own, which would sway the next choice of pairs.
+  keeps = Set.of(pairs.map(pair => pair.kept)).keys()
+  for kept in keeps { @mark_kept(kept + 1, @tree.entries[kept].end) }
+
+  paired = pairs.map(pair => pair.near) + keeps
+  @pinned = @tree.folders_above(paired)
+  for folder in paired { @pinned.add(folder) }
+  @hollow = @tree.folders_above(@choices.flat_map(choice => choice.extras))
+
+  // Each pass doubles how much of a chain has been followed.
+  var followed = 1
+  while followed < pairs.size {
+    @last_twins = @last_twins.map(twin => @last_twins[twin])
+    followed *= 2
+  }
+}
 
 fn Planner.best_to_keep(self, entries: [EntryId]) -> EntryId {
-  entries.min_by(id => folders.keeping_order(@tree, id, @roles[id] is :kept))
+  entries.min_by(id => (not @pinned.has(id), folders.keeping_order(@tree, id, @roles[id] is :kept)))
     else panic("a set of copies isn't empty")
 }
 
@@ -48,18 +98,13 @@ fn Planner.has_own_file(self, id: EntryId, kept: EntryId, counts: fn(EntryId) ->
   })
 }
 
-// Returns false if the entry only has other names for the files that remain in `kept`.
+// Returns false if the entry only has other names for the files in `kept` that aren't extra.
 fn Planner.is_separate_from(self, id: EntryId, kept: EntryId) -> Bool {
-  @has_own_file(id, kept, name => @remains(name))
+  @has_own_file(id, kept, name => @roles[name] is not :extra(_))
 }
 
 fn Planner.record(edit self, relation: Relation, kept: EntryId, take extras: List<EntryId>) {
-  if @roles[kept] is :undecided {
-    for edit role in @roles[kept..@tree.entries[kept].end] {
-      if role is :undecided { role = :kept }
-    }
-  }
-
+  if @roles[kept] is :undecided { @mark_kept(kept, @tree.entries[kept].end) }
   for extra in extras {
     @roles[extra..@tree.entries[extra].end].fill(:extra(@choices.size))
   }
@@ -71,7 +116,7 @@ fn Planner.record(edit self, relation: Relation, kept: EntryId, take extras: Lis
 fn Planner.keep_one(edit self, relation: Relation, copies: [EntryId]) {
   if copies.size < 2 { return }
   kept = @best_to_keep(copies)
-  extras = copies.filter(id => id != kept and @is_separate_from(id, kept))
+  extras = copies.filter(id => id != kept and @may_be_extra(id) and @is_separate_from(id, kept))
   if not extras.is_empty() { @record(relation, kept, extras) }
 }
 
@@ -82,36 +127,68 @@ fn Planner.kept_for(self, id: EntryId) -> EntryId {
   at
 }
 
-// Returns a container for the twins in which some of the copies are extra themselves.
-fn Planner.container_with_extras(self, containers: Containers, twins: Twins) -> EntryId? {
-  can_go = twins.contents.all(content => {
+// Returns true if the entry is to be removed for a copy that's in the twins, or in a folder above.
+fn Planner.is_paired_with(self, id: EntryId, twins: Twins) -> Bool {
+  if @roles[id] is :matched(choice) {
+    twins.overlap(@tree, @choices[choice].kept) or twins.overlap(@tree, @kept_for(@last_twins[id]))
+  } else {
+    twins.overlap(@tree, @kept_for(id))
+  }
+}
+
+// Returns true if all that's in the twins has a copy outside them that remains.
+fn Planner.can_go(self, twins: Twins) -> Bool {
+  rarest_first = twins.contents.sorted_by(content => @contents.copies[content].size)
+  rarest_first.all(content => {
     @contents.copies[content].any(id => @remains(id) and not twins.holds(@tree, id))
   })
+}
 
-  if not can_go { return none }
+// Returns a container for the twins in which some of the copies are to be removed themselves.
+fn Planner.container_with_extras(self, containers: Containers, twins: Twins) -> EntryId? {
+  if not @can_go(twins) { return none }
 
-  // An extra copy doesn't count if its finding has already paired it with the twins.
+  // Such a copy doesn't count if its finding has already paired it with the twins.
   container = try containers.find(twins, id => {
-    @remains(id) or (@contents.of_entry[id] is not none and not twins.overlap(@tree, @kept_for(id)))
+    @remains(id) or (@contents.of_entry[id] is not none and not @is_paired_with(id, twins))
   })
 
   are_real_copies = twins.folders.all(id => @has_own_file(id, container, _ => true))
   if are_real_copies { container } else { none }
 }
 
+// Returns true if a hollow folder can be kept for the others, which are identical to it. The copies
+// of its matches have to stay, and a near pair outranks a finding between its subfolders.
+fn Planner.can_stand_for(self, folder: EntryId, others: Twins) -> Bool {
+  for id in folder..@tree.entries[folder].end {
+    :matched(choice) = @roles[id] else continue
+    if @contents.of_entry[id] is none { continue }
+
+    last = @last_twins[id]
+    if others.holds(@tree, last) or not (@remains(last) or @can_go(others)) { return false }
+    if not @pinned.has(folder) and others.overlap(@tree, @choices[choice].kept) { return false }
+  }
+
+  true
+}
+
 fn Planner.settle_folders(edit self, containers: Containers, all_twins: Twins) {
   twins = Twins { ..all_twins, folders: all_twins.folders.filter(id => @remains(id)) }
-  if twins.folders.is_empty() { return }
+  spare = Twins { ..all_twins, folders: twins.folders.filter(id => @may_be_extra(id)) }
+  if spare.folders.is_empty() { return }
 
   found = containers.find(twins, id => @remains(id)) else @container_with_extras(containers, twins)
 
   // A twin that's only hard links to the container's files wastes nothing, and isn't reported.
   if found is some(container) {
-    extras = twins.folders.filter(id => not @is_linked[id] and @is_separate_from(id, container))
+    extras = spare.folders.filter(id => not @is_linked[id] and @is_separate_from(id, container))
     if not extras.is_empty() { return @record(:contained, container, extras) }
   }
 
-  @keep_one(:same_folder, twins.folders)
+  whole = twins.folders.filter(id => not @hollow.has(id))
+  may_keep_any =
+    whole.size == twins.folders.size or @can_stand_for(@best_to_keep(twins.folders), spare)
+  @keep_one(:same_folder, if may_keep_any { twins.folders } else { whole })
 }
 
 // A container with no more than its extra's contents can be found extra later. The folder that's
@@ -129,26 +206,59 @@ fn Planner.replace_extra_containers(edit self) -> List<EntryId> {
   linked
 }
 
-// Settles all the folders. If an extra turns out to be only hard links, it starts again without
-// that one, since later choices took it to be gone.
-fn plan_folders(tree: Tree, contents: Contents) -> Planner {
-  containers = Containers.new(tree, contents)
-  candidates = folders.candidates(tree, contents)
-  var is_linked = List.filled(tree.entries.size, false)
+// Settles the identical and contained folders. If an extra turns out to be only hard links, it
+// starts again without that one, since later choices took it to be gone.
+fn Planner.with_folders(take self, containers: Containers, candidates: [Twins]) -> Planner {
+  from self
+
+  var is_linked = List.filled(@tree.entries.size, false)
   loop {
-    roles = List.filled(tree.entries.size, Role.undecided)
-    var planner = Planner { tree, contents, roles, is_linked }
+    var planner = Planner { ..self, is_linked }
     for twins in candidates { planner.settle_folders(containers, twins) }
 
     linked = planner.replace_extra_containers()
     if linked.is_empty() { return planner }
-    for folder in linked { is_linked[folder..tree.entries[folder].end].fill(true) }
+    for folder in linked { is_linked[folder..@tree.entries[folder].end].fill(true) }
+  }
+}
+
+fn Planner.standing(self, id: EntryId) -> Standing {
+  match @roles[id] {
+    _ if @tree.entries[id].kind is not :folder(_) => :free
+    :undecided | :matched(_) => :free
+    :kept => :kept
+    :extra(_) => :extra
+  }
+}
+
+// An extra folder is in no near pair, but a pair outranks the findings between its subfolders,
+// which can then be in pairs of their own. So the two are settled in turn, until nothing is new.
+fn plan_folders(tree: Tree, contents: Contents, near_limit: Limit) -> Planner {
+  containers = Containers.new(tree, contents)
+  candidates = folders.candidates(tree, contents)
+  var planner = Planner.new(tree, contents).with_folders(containers, candidates)
+  if near_limit == 0 { return planner }
+
+  listings = Listings.new(tree, contents, near_limit)
+  var pairs = List<Pair>(), tried = List<List<Standing>>()
+  loop {
+    standings = List.filled_by(tree.entries.size, id => planner.standing(id))
+    if tried.has(standings) { return planner }
+
+    chosen = pairing.choose(listings, standings)
+    if chosen == pairs { return planner }
+
+    pairs = chosen
+    tried.push(standings)
+    planner = Planner.new(tree, contents)
+    planner.record_near(listings, pairs)
+    planner = planner.with_folders(containers, candidates)
   }
 }
 
 // Returns the choices of folders and then of files, in the order in which they were made.
-fn choose(tree: Tree, contents: Contents) -> List<Choice> {
-  var planner = plan_folders(tree, contents)
+fn choose(tree: Tree, contents: Contents, near_limit: Limit) -> List<Choice> {
+  var planner = plan_folders(tree, contents, near_limit)
   for content, copies in contents.copies {
     if contents.is_duplicated[content] {
       planner.keep_one(:same_file, copies.filter(id => planner.remains(id)))
@@ -213,11 +323,11 @@ pub spec fn are_in_order(found: [Finding]) -> Bool {
 }
 
 // Returns the findings in the report's order.
-pub fn find(tree: Tree, contents: Contents) -> List<Finding> {
+pub fn find(tree: Tree, contents: Contents, near_limit: Limit) -> List<Finding> {
   claim are_in_order(result)
   claim have_true_wastes(tree, result)
 
-  var found = with_wastes(tree, choose(tree, contents))
+  var found = with_wastes(tree, choose(tree, contents, near_limit))
   spec unsorted = found
   found.sort_by(finding => (finding.relation is :same_file, -finding.waste, finding.extras[0]))
   proof ledger.order_is_ignored(tree, removals_of(found), removals_of(unsorted))

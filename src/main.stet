@@ -1,8 +1,9 @@
-// dupfolders FOLDER...
+// dupfolders [--near N] FOLDER...
 //
 // The command line and the exit codes. survey.stet has the steps of a run.
 import cli
 import io
+import ./likeness { Limit }
 import ./report
 import ./survey
 
@@ -21,14 +22,18 @@ const output_lost: u8 = 3
 
 type Folders = List<cli.File> where it.size > 0
 
-// Finds repeated folders, folders contained in others, and then repeated files. It only reads.
-data Options { folders: Folders }
+// Finds repeated, contained and nearly repeated folders, and then repeated files. It only reads.
+data Options {
+  folders: Folders,
+  near: Limit = likeness.default_limit,  // how many of a near folder's files may be unmatched
+}
 
-Options is cli.Cli { folders as "FOLDER" }
+Options is cli.Cli { folders as "FOLDER", near as "--near N" }
 
 fn main() -> u8 {
   options = cli.read<Options>("dupfolders") catch e { return cli.report(e) }
-  (tree, found) = survey.survey(options.folders.map(folder => folder.path())) catch e {
+  paths = options.folders.map(folder => folder.path())
+  (tree, found) = survey.survey(paths, options.near) catch e {
     return io.report(could_not_start, "dupfolders: {e}")
   }
 

@@ -240,3 +240,221 @@ test "the folder that's named first is kept even if it's inside a later one" wit
     expect run_command("d/master d").stdout.contains("  keep   d/master\n  extra  d/copy\n")
   })
 }
+
+// Returns the files of one version of a project, which has these besides the usual four.
+fn project(folder: Str, more: [(Str, Str)]) -> List<(Text, Text)> {
+  usual: List<(Str, Str)> = [
+    ("a", "alpha"),
+    ("b", "bravo!"),
+    ("docs/c", "charlie"),
+    ("docs/d", "delta ok"),
+  ]
+  lines_in(folder, usual) + lines_in(folder, more)
+}
+
+fn lines_in(folder: Str, files: [(Str, Str)]) -> List<(Text, Text)> {
+  files.map(((path, line)) => ("{folder}/{path}", "{line}\n"))
+}
+
+fn photos_in(folder: Str) -> List<(Text, Text)> {
+  List.filled_by(4, n => ("{folder}/photos/p{n + 1}", "{n + 1}".repeat(11 + n) + "\n"))
+}
+
+fn expect_report(files: [(Text, Text)], command: Str, stdout: Str) {
+  with_files(files.map(((path, text)) => (path[..], text.bytes[..])), () => {
+    expect run_command(command) == CommandResult { stdout }
+  })
+}
+
+fn work_and_old() -> List<(Text, Text)> {
+  project("work", [("docs/plan", "plan two")]) + project("old", [("docs/plan", "plan one")])
+}
+
+test "folders that differ in one file are one finding" with scenarios {
+  expect_report(work_and_old(), each("work old", "--near 1000 work old"), """
+    30 B wasted: nearly the same folders (4 of 5 files match)
+      keep   work
+      near   old
+      diff   old/docs/plan
+
+    Scanned 10 files in 4 folders: 30 B wasted in 1 finding.
+
+    """)
+}
+
+test "--near 0 reports no near folders" with scenarios {
+  expect_report(
+    work_and_old(),
+    "--near 0 work old",
+    """
+      9 B wasted: identical files
+        keep   work/docs/d
+        extra  old/docs/d
+
+      8 B wasted: identical files
+        keep   work/docs/c
+        extra  old/docs/c
+
+      7 B wasted: identical files
+        keep   work/b
+        extra  old/b
+
+      6 B wasted: identical files
+        keep   work/a
+        extra  old/a
+
+      Scanned 10 files in 4 folders: 30 B wasted in 4 findings.
+
+      """,
+  )
+}
+
+fn job_and_copy() -> List<(Text, Text)> {
+  project("d/job", [("docs/plan", "plan two"), ("new1", "n1"), ("new2", "n2")])
+    + project("d/Copy of job", [("docs/plan", "plan one"), ("todo", "call")])
+    + photos_in("d/job")
+    + photos_in("d/Copy of job")
+    + lines_in("d", [("todo", "call")])
+}
+
+test "a near folder outranks its subfolders, and an unmatched file can be extra" with scenarios {
+  expect_report(
+    job_and_copy(),
+    "d",
+    """
+      84 B wasted: nearly the same folders (8 of 10 files match)
+        keep   d/job
+        near   'd/Copy of job'
+        diff   'd/Copy of job/docs/plan'
+        only   'd/Copy of job/todo'
+
+      5 B wasted: identical files
+        keep   d/todo
+        extra  'd/Copy of job/todo'
+
+      Scanned 22 files in 7 folders: 89 B wasted in 2 findings.
+
+      """,
+  )
+}
+
+test "a folder with more unmatched files than --near allows isn't near" with scenarios {
+  expect_report(
+    job_and_copy(),
+    "--near 1 d",
+    """
+      54 B wasted: identical folders (4 files each)
+        keep   'd/Copy of job/photos'
+        extra  d/job/photos
+
+      9 B wasted: identical files
+        keep   'd/Copy of job/docs/d'
+        extra  d/job/docs/d
+
+      8 B wasted: identical files
+        keep   'd/Copy of job/docs/c'
+        extra  d/job/docs/c
+
+      7 B wasted: identical files
+        keep   'd/Copy of job/b'
+        extra  d/job/b
+
+      6 B wasted: identical files
+        keep   'd/Copy of job/a'
+        extra  d/job/a
+
+      5 B wasted: identical files
+        keep   d/todo
+        extra  'd/Copy of job/todo'
+
+      Scanned 22 files in 7 folders: 89 B wasted in 6 findings.
+
+      """,
+  )
+}
+
+test "three matches are too few, and matches in one subfolder are its own" with scenarios {
+  three: List<(Str, Str)> = [("a", "alpha"), ("b", "bravo!"), ("c", "charlie")]
+  files = lines_in("d/m", three + [("plan", "plan one")])
+    + lines_in("d/n", three + [("plan", "plan two")])
+    + photos_in("d/x")
+    + photos_in("d/y")
+    + lines_in("d", [("x/own", "x"), ("y/own", "y")])
+  expect_report(
+    files,
+    "d",
+    """
+      54 B wasted: identical folders (4 files each)
+        keep   d/x/photos
+        extra  d/y/photos
+
+      8 B wasted: identical files
+        keep   d/m/c
+        extra  d/n/c
+
+      7 B wasted: identical files
+        keep   d/m/b
+        extra  d/n/b
+
+      6 B wasted: identical files
+        keep   d/m/a
+        extra  d/n/a
+
+      Scanned 18 files in 7 folders: 75 B wasted in 4 findings.
+
+      """,
+  )
+}
+
+test "a contained folder is extra, and isn't kept for its container" with scenarios {
+  expect_report(
+    project("old", []) + project("work", [("new", "n1")]),
+    "old work",
+    """
+      30 B wasted: a folder whose contents all exist in another (4 files)
+        keep   work
+        extra  old
+
+      Scanned 9 files in 4 folders: 30 B wasted in 1 finding.
+
+      """,
+  )
+}
+
+test "each older version has its own finding, sorted among the other folders" with scenarios {
+  files = project("v3", [("e", "echo echo"), ("plan", "plan 3")])
+    + project("v2", [("e", "echo echo"), ("plan", "plan 2")])
+    + project("v1", [("plan", "plan 1")])
+    + lines_in("x", [("f", "f".repeat(34))])
+    + lines_in("y", [("f", "f".repeat(34))])
+  expect_report(
+    files,
+    "v3 v2 v1 x y",
+    """
+      40 B wasted: nearly the same folders (5 of 6 files match)
+        keep   v3
+        near   v2
+        diff   v2/plan
+
+      35 B wasted: identical folders (1 file each)
+        keep   x
+        extra  y
+
+      30 B wasted: nearly the same folders (4 of 5 files match)
+        keep   v3
+        near   v1
+        diff   v1/plan
+
+      Scanned 19 files in 8 folders: 105 B wasted in 3 findings.
+
+      """,
+  )
+}
+
+test "--near takes a whole number from 0 to 1000" with scenarios {
+  with_files([("d/a", "alpha\n")], () => {
+    result =
+      run_command("{each("--near 1001", "--near -1", "--near 1.5", "--near many", "--near=")} d")
+    expect result.exit_code == 2 and result.stdout == "" and result.stderr.contains("near")
+  })
+}

@@ -2,6 +2,7 @@
 import ./audit
 import ./contents { Contents }
 import ./findings { Finding }
+import ./likeness { Limit }
 import ./matching { Matches }
 import ./promises
 import ./reading
@@ -10,13 +11,13 @@ import ./scan { Drive }
 import ./tree { EntryId, FileId, Tree }
 
 // People delete what the report calls extra, so it's better to print nothing than a wrong one.
-fn audited_findings(tree: Tree, groups: [List<FileId>]) -> List<Finding> {
+fn audited_findings(tree: Tree, groups: [List<FileId>], near_limit: Limit) -> List<Finding> {
   claim audit.are_sound(tree, Contents.of(tree, groups), result, audit.extras_of(result))
   claim promises.are_kept(tree, groups, result)
   claim findings.are_in_order(result) and findings.have_true_wastes(tree, result)
 
   contents = Contents.of(tree, groups)
-  found = findings.find(tree, contents)
+  found = findings.find(tree, contents, near_limit)
   if not audit.passes(tree, contents, found) { panic("the findings aren't safe to act on") }
 
   proof promises.follow_from_audit(tree, groups, contents, found, audit.extras_of(found))
@@ -24,7 +25,7 @@ fn audited_findings(tree: Tree, groups: [List<FileId>]) -> List<Finding> {
 }
 
 // Leaves out whatever was unreadable or has changed since the scan, and settles the rest.
-fn conclude(take drive: Drive, matches: Matches) -> (Tree, List<Finding>) {
+fn conclude(take drive: Drive, matches: Matches, near_limit: Limit) -> (Tree, List<Finding>) {
   claim promises.are_kept(result.0, matches.groups, result.1)
   claim findings.are_in_order(result.1) and findings.have_true_wastes(result.0, result.1)
   claim every trouble in matches.troubles { result.0.is_file_flagged(trouble.file) }
@@ -45,11 +46,11 @@ fn conclude(take drive: Drive, matches: Matches) -> (Tree, List<Finding>) {
     drive.tree.flag(id, problem)
   }
 
-  found = audited_findings(drive.tree, matches.groups)
+  found = audited_findings(drive.tree, matches.groups, near_limit)
   (take drive.tree, found)
 }
 
-pub fn survey(paths: [Path]) -> (Tree, List<Finding>) {
+pub fn survey(paths: [Path], near_limit: Limit = likeness.default_limit) -> (Tree, List<Finding>) {
   // Whatever is extra has a copy, by groups in which each file was fully compared with the first.
   claim if succeeds {
     any matching.find_matches returned matches {
@@ -88,5 +89,5 @@ pub fn survey(paths: [Path]) -> (Tree, List<Finding>) {
   drive = scan.scan(paths)
   recheck.wait_for_stamps_to_settle(drive.tree)
   matches = matching.find_matches(drive)
-  conclude(drive, matches)
+  conclude(drive, matches, near_limit)
 }

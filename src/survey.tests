@@ -2,6 +2,7 @@ import file_details
 import io
 import system { FakeDisk }
 import tasks
+import ./drives { make }
 
 with Fs, Disk, FileInfo, FileControl = FakeDisk.new()
 
@@ -21,7 +22,7 @@ fn found_after(change: fn(), paths: [Path] = ["d"]) -> List<Text> {
   matches = matching.find_matches(drive)
   _ = tasks.sleep(1s)
   change()
-  outline(conclude(drive, matches))
+  outline(conclude(drive, matches, likeness.default_limit))
 }
 
 // Returns a line for each finding, with its waste, its kept entry and its extra ones.
@@ -359,6 +360,81 @@ test "every entry gets a last check, whether or not it's repeated" {
   matches = matching.find_matches(drive)
   id = each(0..drive.tree.entries.size)
   io.Folder.open_to_edit(".").rename(drive.tree.path(id), "moved")
-  (tree, _) = conclude(drive, matches)
+  (tree, _) = conclude(drive, matches, likeness.default_limit)
   expect tree.entries[id..tree.entries[id].end].all(entry => entry.problem == :changed)
+}
+
+test "the kept one of identical folders can be near another, or be kept for it" {
+  make("a/p,q,r,s a/v=1 b/p,q,r,s b/v=1 c/p,q,r,s c/v=2@1")
+  expect found() == ["5: a == b", "4: c ~ a, diff a/v"]
+  make("a/v=1@2")
+  expect found() == ["5: a == b", "4: a ~ c, diff c/v"]
+}
+
+test "a folder that's identical to a near one is extra, even inside the kept one" {
+  make("a/p,q,r,s a/v=1 k/p,q,r,s k/v=2 k/old/p,q,r,s k/old/v=1 k/old/e= a/e= k/e=")
+  expect found() == ["5: a == k/old", "4: k ~ a, diff a/v"]
+}
+
+test "a contained folder isn't near, though its container can be" {
+  make("a/p,q,r,s,t,u a/v=1 b/p,q,r,s,t,u b/v=2@1 c/p,q,r,s c/w=1")
+  expect found() == ["6: b ~ a, diff a/v", "5: a has c"]
+}
+
+test "a kept folder's subfolder isn't extra for the near one's" {
+  make("a/x a/s/p,q,r,own a/t/u,v k/x k/s/p,q,r k/t/u,v k/mine@1")
+  expect found() == ["6: k ~ a, only a/s/own"]
+}
+
+test "a third copy of a matching subfolder is extra for the kept one's" {
+  make("a/x a/v=1 a/s/p,q,r k/x k/v=2@1 k/s/p,q,r z/p,q,r")
+  expect found() == ["4: k ~ a, diff a/v", "3: k/s == z"]
+}
+
+test "a subfolder with matches is never extra, but can be kept if it has more" {
+  make("a/x,y,z a/s/p a/s/v=1 k/x,y,z k/s/p k/s/v=2@1 o/own o/s/p o/s/v=1")
+  expect found() == ["4: k ~ a, diff a/s/v", "2: a/s == o/s"]
+
+  make("b/p b/v=1")
+  expect found() == ["4: k ~ a, diff a/s/v", "2: b == o/s", "1: b/v = a/s/v", "1: b/p = k/s/p"]
+}
+
+test "a renamed file or subfolder is unmatched, and is extra in its own finding" {
+  for folder in ["a", "k"] { make("{folder}/e,f,g,h,p,q,r,s,t,u,v,w") }
+  make("a/one=1 a/old/x a/plan=2 k/two=1 k/new/x k/plan=3@1")
+  expect found()
+    == ["12: k ~ a, only a/old/x, only a/one, diff a/plan", "1: k/new == a/old", "1: k/two = a/one"]
+}
+
+test "a subfolder whose identical pair was outranked can be near a third" {
+  make("a/x a/v=1 a/s/p,q,r,t,u k/x k/v=2@1 k/s/p,q,r,t,u z/p,q,r,t z/own@2")
+  expect found() == ["6: k ~ a, diff a/v", "4: z ~ k/s, only k/s/u"]
+  make("z/own@0")
+  expect found() == ["6: k ~ a, diff a/v", "4: k/s ~ z, only z/own"]
+}
+
+test "the newest of a chain of versions loses no subfolder to the oldest" {
+  make("a/p,q,r,t a/s/x a/s/y=1 b/p,q,r b/u@1 b/s/x b/s/y=1 c/p,q,u c/v@2 c/s/x c/s/y=1")
+  make("m/x,own n/y=1 n/mine")
+  expect found()[..2] == ["5: b ~ a, only a/t", "5: c ~ b, only b/r"]
+  expect found()[2..] == ["1: c/s/x = m/x", "1: c/s/y = n/y"]
+}
+
+test "a match that's a hard link frees nothing" {
+  make("k/p,q,r,s k/v=2@1 a/p:k/p a/q,r,s a/v=1")
+  file_details.make_hard_link("d/a/q", "outside")
+  expect found() == ["2: k ~ a, diff a/v"]
+}
+
+test "a folder with an entry that changes after the comparison isn't near" {
+  make("a/p,q,r,t,x a/s/y=22 k/p,q,r,t,own,mine k/s/y=22")
+  expect found_after(() => {}) == ["6: k ~ a, only a/x"]
+  change = each(Change.all)
+  expect not found_after(() => change.make("d/a/s")).any(line => line.contains("~"))
+}
+
+test "a kept file that changes after the comparison is on a diff line" {
+  make("a/p,q,r,t a/s/y=22 a/own k/p,q,r,t,own,mine,more k/s/y=22 k/u,v,w,x a/u,v,w,z")
+  change: Change = each(:rewrite, :rewrite_and_set_time_back, :remove, :deny)
+  expect found_after(() => change.make("d/k/s")) == ["10: k ~ a, diff a/s/y, only a/z"]
 }

@@ -1,4 +1,5 @@
 // What a scan found, as plain data.
+import bitset { BitSet }
 import system { FileTime, FsError }
 import unix { Metadata }
 
@@ -209,6 +210,16 @@ pub fn Tree.ancestors(self, id: EntryId) -> List<EntryId> {
   }
 
   ancestors
+}
+
+pub fn Tree.folders_above(self, ids: [EntryId]) -> BitSet {
+  var above = BitSet.new()
+  for id in ids {
+    var at = id
+    while @entries[at].parent is some(folder) and above.add(folder) { at = folder }
+  }
+
+  above
 }
 
 // Returns the file of each name that's at or below this entry.
