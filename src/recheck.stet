@@ -44,13 +44,13 @@ fn check_readable_and_idle(folder: io.Folder, name: Str, size: Int) {
   if is_longer or folder.is_open_for_writing(name) == true { fail folder.error(name, :changed) }
 }
 
-fn check_child(tree: Tree, contents: Contents, folder: io.Folder, id: EntryId) {
+fn check_child(tree: Tree, should_open: Bool, folder: io.Folder, id: EntryId) {
   entry = tree.entries[id]
   if not is_as_scanned(tree, id, scan.examine(folder, entry.name)) {
     fail folder.error(entry.name, :changed)
   }
 
-  if entry.kind is :file(file) and contents.is_repeated(id) {
+  if entry.kind is :file(file) and should_open {
     check_readable_and_idle(folder, entry.name, tree.files[file].stamp.size)
   }
 }
@@ -92,7 +92,7 @@ fn check_folder(
   {
     folder = drive.reopen_folder(id)
     for leaf in leaves {
-      check_child(tree, contents, folder, leaf) catch e {
+      check_child(tree, contents.is_repeated(leaf), folder, leaf) catch e {
         problems.push((leaf, Problem.of(e.reason)))
       }
     }
@@ -115,6 +115,25 @@ pub fn find_problems(drive: Drive, contents: Contents) -> List<(EntryId, Problem
   }
 
   cores.map(folders, ((id, stamp)) => check_folder(drive, contents, id, stamp)).flat_map(all => all)
+}
+
+fn check_opened(drive: Drive, id: EntryId) -> List<(EntryId, Problem)> {
+  claim are_all_noted(result)
+
+  parent = drive.tree.entries[id].parent else panic("a file is in a folder")
+  folder = drive.reopen_folder(parent) catch e {
+    return [(parent, Problem.of(e.reason)), (id, Problem.of(e.reason))]
+  }
+
+  check_child(drive.tree, true, folder, id) catch e { return [(id, Problem.of(e.reason))] }
+  []
+}
+
+// Checks these files as it would repeated ones, which shows whether they're readable and idle.
+pub fn find_problems_by_opening(drive: Drive, files: [EntryId]) -> List<(EntryId, Problem)> {
+  claim are_all_noted(result)
+
+  cores.map(files, id => check_opened(drive, id)).flat_map(all => all)
 }
 
 test "only a recent stamp needs a wait, and one in the future needs no more than a tick" {

@@ -24,6 +24,12 @@ fn audited_findings(tree: Tree, groups: [List<FileId>], near_limit: Limit) -> Li
   found
 }
 
+fn unmatched_files(found: [Finding]) -> List<EntryId> {
+  found.flat_map(finding => {
+    if finding.relation is :near(near) { near.unmatched.map(line => line.file) } else { [] }
+  })
+}
+
 // Leaves out whatever was unreadable or has changed since the scan, and settles the rest.
 fn conclude(take drive: Drive, matches: Matches, near_limit: Limit) -> (Tree, List<Finding>) {
   claim promises.are_kept(result.0, matches.groups, result.1)
@@ -39,15 +45,21 @@ fn conclude(take drive: Drive, matches: Matches, near_limit: Limit) -> (Tree, Li
     drive.tree.flag(drive.tree.files[trouble.file].names[0], trouble.problem)
   }
 
-  problems = recheck.find_problems(drive, Contents.of(drive.tree, matches.groups))
-  for at, (id, problem) in problems {
-    invariant every done in problems[..at] { drive.tree.is_flagged(done.0) }
+  var problems = recheck.find_problems(drive, Contents.of(drive.tree, matches.groups))
+  loop {
+    for at, (id, problem) in problems {
+      invariant every done in problems[..at] { drive.tree.is_flagged(done.0) }
 
-    drive.tree.flag(id, problem)
+      drive.tree.flag(id, problem)
+    }
+
+    found = audited_findings(drive.tree, matches.groups, near_limit)
+
+    // An unmatched file may have no copy, and so never have been opened. If it has a problem, its
+    // folder isn't near after all.
+    problems = recheck.find_problems_by_opening(drive, unmatched_files(found))
+    if problems.is_empty() { return (take drive.tree, found) }
   }
-
-  found = audited_findings(drive.tree, matches.groups, near_limit)
-  (take drive.tree, found)
 }
 
 pub fn survey(paths: [Path], near_limit: Limit = likeness.default_limit) -> (Tree, List<Finding>) {

@@ -438,3 +438,44 @@ test "a kept file that changes after the comparison is on a diff line" {
   change: Change = each(:rewrite, :rewrite_and_set_time_back, :remove, :deny)
   expect found_after(() => change.make("d/k/s")) == ["10: k ~ a, diff a/s/y, only a/z"]
 }
+
+test "a folder isn't near if a file that has no copy is unreadable or open for writing" {
+  make("a/p,q,r,s a/v=22 k/p,q,r,s k/v=333@1")
+  expect found() == ["4: k ~ a, diff a/v"]
+
+  var writers = List<io.File>()
+  for folder in ["a", "k"] {
+    file: Path = "d/{folder}/v"
+    if each(true, false) {
+      file_details.chmod(file, 0)
+    } else {
+      writers.push(io.open_to_write(file))
+    }
+
+    expected: List<Text> = if folder == "a" { ["4: a ~ k, diff k/v"] } else { [] }
+    expect found().filter(line => line.contains("~")) == expected
+  }
+
+  writers.clear()
+}
+
+test "whichever call of a survey fails, it shows, and no folder above that entry is near" {
+  make("a/p,q,r a/s/t a/s/v=22 k/p,q,r,own k/s/t k/s/v=333")
+  call = each(0..=330)
+  Fs.failing_calls = [call]
+  (tree, all) = survey(["d"]) catch e {
+    expect e.path == "d"
+    return
+  }
+
+  has_failed = Fs.failing_calls.is_empty()
+  if call == 330 { expect not has_failed }  // So no call was left out.
+  expect tree.entries.any(entry => entry.problem is not none) == has_failed
+  if not has_failed { expect outline((tree, all)) == ["4: k ~ a, diff a/s/v"] }
+  for finding in all {
+    :near(near) = finding.relation else continue
+    expect tree.entries[near.folder..tree.entries[near.folder].end].all(
+      entry => entry.problem is none
+    )
+  }
+}

@@ -94,6 +94,23 @@ ln -f d/a/s/y d/b/s/y
 chmod 000 d/a/s/y
 expect_only_x "3 files in 5 folders" d/a/s/y d/b/s/y
 
+# A folder isn't near if an unmatched file is denied, even one that needs no comparison.
+make_copies
+for name in p q; do echo "$name" | tee d/a/$name > d/b/$name; done
+echo "an older plan" > d/b/plan
+touch -d yesterday d/b/plan
+echo "a new plan" > d/a/plan
+chmod 000 d/b/plan
+expect_output 1 d <<'END'
+dupfolders: d/b/plan: can't be read: access is denied
+14 B wasted: nearly the same folders (4 of 5 files match)
+  keep   d/b
+  near   d/a
+  diff   d/a/plan
+
+Scanned 10 files in 5 folders: 14 B wasted in 1 finding.
+END
+
 # Another user's files are compared like any others, unless their modes keep us out.
 if [ "$(id -u)" = 0 ]; then
   make_copies
