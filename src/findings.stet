@@ -46,6 +46,9 @@ fn Planner.remains(self, id: EntryId) -> Bool { @roles[id] is :undecided | :kept
 
 fn Planner.may_be_extra(self, id: EntryId) -> Bool { not @pinned.has(id) and not @hollow.has(id) }
 
+// Returns true for a hollow folder that's below a near one, and isn't kept for another.
+fn Planner.is_in_near_folder(self, id: EntryId) -> Bool { @hollow.has(id) and not @pinned.has(id) }
+
 fn Planner.mark_kept(edit self, first: EntryId, end: EntryId) {
   for edit role in @roles[first..end] {
     if role is :undecided { role = :kept }
@@ -122,18 +125,17 @@ fn Planner.keep_one(edit self, relation: Relation, copies: [EntryId]) {
 
 // Returns the entry itself if it remains, or else the one that's kept in its place.
 fn Planner.kept_for(self, id: EntryId) -> EntryId {
-  var at = id
+  var at = if @roles[id] is :matched(_) { @last_twins[id] } else { id }
   while @roles[at] is :extra(choice) { at = @choices[choice].kept }
   at
 }
 
-// Returns true if the entry is to be removed for a copy that's in the twins, or in a folder above.
-fn Planner.is_paired_with(self, id: EntryId, twins: Twins) -> Bool {
-  if @roles[id] is :matched(choice) {
-    twins.overlap(@tree, @choices[choice].kept) or twins.overlap(@tree, @kept_for(@last_twins[id]))
-  } else {
-    twins.overlap(@tree, @kept_for(id))
-  }
+// Returns true if `folder` is a near one's subfolder with some of its matches, and the twins are in
+// the folder that's kept for that.
+fn Planner.is_outranked(self, folder: EntryId, twins: Twins) -> Bool {
+  @is_in_near_folder(folder) and @roles[folder..@tree.entries[folder].end].any(role => {
+    role is :matched(choice) and twins.overlap(@tree, @choices[choice].kept)
+  })
 }
 
 // Returns true if all that's in the twins has a copy outside them that remains.
@@ -150,26 +152,19 @@ fn Planner.container_with_extras(self, containers: Containers, twins: Twins) -> 
 
   // Such a copy doesn't count if its finding has already paired it with the twins.
   container = try containers.find(twins, id => {
-    @remains(id) or (@contents.of_entry[id] is not none and not @is_paired_with(id, twins))
+    @remains(id) or (@contents.of_entry[id] is not none and not twins.overlap(@tree, @kept_for(id)))
   })
 
   are_real_copies = twins.folders.all(id => @has_own_file(id, container, _ => true))
-  if are_real_copies { container } else { none }
+  if are_real_copies and not @is_outranked(container, twins) { container } else { none }
 }
 
-// Returns true if a hollow folder can be kept for the others, which are identical to it. The copies
-// of its matches have to stay, and a near pair outranks a finding between its subfolders.
+// Returns true if a hollow folder can be kept for the others, which are identical to it.
 fn Planner.can_stand_for(self, folder: EntryId, others: Twins) -> Bool {
-  for id in folder..@tree.entries[folder].end {
-    :matched(choice) = @roles[id] else continue
-    if @contents.of_entry[id] is none { continue }
-
-    last = @last_twins[id]
-    if others.holds(@tree, last) or not (@remains(last) or @can_go(others)) { return false }
-    if not @pinned.has(folder) and others.overlap(@tree, @choices[choice].kept) { return false }
-  }
-
-  true
+  twins_of_matches = @last_twins[folder..@tree.entries[folder].end]
+  not @is_outranked(folder, others)
+    and not twins_of_matches.any(twin => others.holds(@tree, twin))
+    and @can_go(others)
 }
 
 fn Planner.settle_folders(edit self, containers: Containers, all_twins: Twins) {
@@ -222,9 +217,10 @@ fn Planner.with_folders(take self, containers: Containers, candidates: [Twins]) 
   }
 }
 
-fn Planner.standing(self, id: EntryId) -> Standing {
+// A near folder's subfolder can't be extra in this plan, so it stands as it did in an earlier one.
+fn Planner.standing(self, id: EntryId, earlier: Standing) -> Standing {
+  if @tree.entries[id].kind is not :folder(_) or @is_in_near_folder(id) { return earlier }
   match @roles[id] {
-    _ if @tree.entries[id].kind is not :folder(_) => :free
     :undecided | :matched(_) => :free
     :kept => :kept
     :extra(_) => :extra
@@ -241,8 +237,9 @@ fn plan_folders(tree: Tree, contents: Contents, near_limit: Limit) -> Planner {
 
   listings = Listings.new(tree, contents, near_limit)
   var pairs = List<Pair>(), tried = List<List<Standing>>()
+  var standings = List.filled(tree.entries.size, Standing.free)
   loop {
-    standings = List.filled_by(tree.entries.size, id => planner.standing(id))
+    for id, edit standing in standings { standing = planner.standing(id, standing) }
     if tried.has(standings) { return planner }
 
     chosen = pairing.choose(listings, standings)

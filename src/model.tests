@@ -3,7 +3,9 @@
 import file_details
 import io
 import system { FakeDisk }
+import ./drives { Version, Versions }
 import ./findings { Relation }
+import ./likeness { Limit }
 import ./survey
 
 with Fs, Disk, FileInfo, FileControl = FakeDisk.new()
@@ -41,8 +43,8 @@ type Step =
 type Steps = List<Step> where it.size <= 16
 
 // One name on the drive. Hard links have the same `file`.
-data Item { path: Text, file: Int, text: Text, is_symlink: Bool = false }
-data Model { items: List<Item> = [], denied: List<Int> = [] }
+data Item { path: Text, file: Int, text: Text, is_symlink: Bool = false, modified: Int = 0 }
+data Model { items: List<Item> = [], denied: List<Int> = [], near_limit: Limit = 20 }
 
 fn Item.has_bytes(self) -> Bool { not @is_symlink and not @text.is_empty() }
 fn Item.is_in(self, path: Str) -> Bool { @path == path or @path.starts_with("{path}/") }
@@ -112,16 +114,55 @@ fn Model.build(steps: [Step]) -> Model {
     }
   }
 
-  for item in model.items {
-    if not item.is_symlink and model.denied.has(item.file) {
+  model.deny_files()
+  model
+}
+
+fn Model.deny_files(self) {
+  for item in @items {
+    if not item.is_symlink and @denied.has(item.file) {
       file_details.chmod(disk_path(item.path), 0)
     }
   }
+}
 
+// Builds a drive from words for `drives.make`, each of which is one file or link.
+fn Model.of_words(words: [Text], denied: u8?, near_limit: Limit) -> Model {
+  drives.make(words.join(" "))
+  var model = Model { near_limit }
+  for file, word in words {
+    (entry, seconds) = word.cut('@')
+    modified = (seconds else "0").to_int() else panic("a time is a number")
+    model.items.push(match (entry.cut('='), entry.cut('>'), entry.cut(':')) {
+      ((path, some(text)), _, _) => Item { path: "d/{path}", file, text, modified }
+      (_, (path, some(text)), _) => Item { path: "d/{path}", file, text, is_symlink: true }
+      (_, _, (path, some(original))) => Item { ..model.at("d/{original}")[0], path: "d/{path}" }
+      else => panic("a word has a sign")
+    })
+  }
+
+  if denied is some(choice) and model.pick_file(choice) is some(item) {
+    model.denied.push(item.file)
+  }
+
+  model.deny_files()
   model
 }
 
 fn Model.at(self, path: Str) -> List<Item> { @items.filter(item => item.is_in(path)) }
+
+fn Model.folders(self) -> List<Text> {
+  var folders = Set<Text>()
+  for item in @items {
+    var path = item.path[..]
+    while item.is_in("d") and path.cut_last('/') is (above, some(_)) {
+      folders.add(above)
+      path = above
+    }
+  }
+
+  folders.keys()
+}
 
 fn Model.apart_from(self, paths: [Text]) -> Model {
   Model { ..self, items: @items.filter(item => not paths.any(path => item.is_in(path))) }
@@ -152,16 +193,63 @@ fn Model.space(self) -> Int {
   sizes.values().sum()
 }
 
-data Said { relation: Relation, kept: Text, extras: List<Text>, waste: Int }
+// A near finding's extras are what a reader would remove: all in its folder that has no line.
+data Said {
+  relation: Relation,
+  kept: Text,
+  extras: List<Text>,
+  waste: Int,
+  near: Text? = none,
+  lines: List<Text> = [],
+}
 
-fn report() -> List<Said> {
-  (tree, found) = survey.survey(["d"])
-  found.map(finding => Said {
-    relation: finding.relation,
-    kept: tree.path(finding.kept),
-    extras: finding.extras.map(id => tree.path(id)),
-    waste: finding.waste,
+fn report(model: Model) -> List<Said> {
+  (tree, found) = survey.survey(["d"], model.near_limit)
+  found.map(finding => {
+    said = Said {
+      relation: finding.relation,
+      kept: tree.path(finding.kept),
+      extras: finding.extras.map(id => tree.path(id)),
+      waste: finding.waste,
+    }
+
+    :near(near) = finding.relation else return said
+    listed = near.unmatched.map(line => tree.path(line.file))
+    Said {
+      ..said,
+      near: tree.path(near.folder),
+      extras: model.apart_from(listed).at(tree.path(near.folder)).map(item => item.path),
+      lines: near.unmatched.map(line => "{line.difference.name} {tree.path(line.file)}"),
+    }
   })
+}
+
+// Returns the kept folder's copy of an item in `folder`, at the same relative path.
+fn Model.match_for(self, item: Item, folder: Str, kept: Str) -> Item? {
+  path = "{kept}{item.path.trim_prefix(folder)}"
+  other = try @items.first_where(other => other.path == path)
+  is_denied = @denied.has(item.file) or @denied.has(other.file)
+  if other.says() == item.says() and not is_denied { other } else { none }
+}
+
+fn Model.unmatched(self, folder: Str, kept: Str) -> List<Item> {
+  @at(folder).filter(item => @match_for(item, folder, kept) is none)
+}
+
+fn Model.newest_unmatched(self, folder: Str, kept: Str) -> Int {
+  @unmatched(folder, kept).map(item => item.modified).max() else -1
+}
+
+fn Model.is_near(self, folder: Str, kept: Str) -> Bool {
+  if overlap(folder, kept) or @at(folder).any(item => @denied.has(item.file)) { return false }
+
+  matches = @at(folder).filter(item => @match_for(item, folder, kept) is not none)
+  unmatched = @at(folder).size - matches.size
+  first_names = matches.map(item => item.path.trim_prefix("{folder}/").cut('/').0)
+  1 <= unmatched <= @near_limit
+    and matches.size >= 4 * unmatched
+    and first_names.any(name => name != first_names[0])
+    and matches.any(item => item.has_bytes() and @match_for(item, folder, kept)?.file != item.file)
 }
 
 fn Model.without_extra_folders(self, all: [Said]) -> Model {
@@ -171,12 +259,23 @@ fn Model.without_extra_folders(self, all: [Said]) -> Model {
 // An extra is more than other names for the files in the kept one.
 fn check_extras_are_separate(model: Model, all: [Said]) {
   rest = model.without_extra_folders(all)
-  for said in all {
+  for said in all.filter(said => said.near is none) {
     for extra in said.extras { expect not rest.has_names(said.kept, model.at(extra)) }
   }
 }
 
 fn check_is_true(model: Model, said: Said) {
+  if said.near is some(near) {
+    expect model.is_near(near, said.kept)
+    expect said.lines
+      == model.unmatched(near, said.kept).map(item => item.path).sorted().map(path => {
+        is_there = not model.at("{said.kept}{path.trim_prefix(near)}").is_empty()
+        "{if is_there { "diff" } else { "only" }} {path}"
+      })
+
+    return
+  }
+
   for extra in said.extras {
     expect model.apart_from(said.extras).has_copies(said.kept, model.at(extra))
     expect model.listing(extra) == model.listing(said.extras[0])
@@ -206,7 +305,8 @@ fn overlap(one: Str, other: Str) -> Bool {
 // to the files of a folder that contains it.
 fn check_no_container_is_missed(model: Model, all: [Said]) {
   unsettled = model.without_extra_folders(all)
-  folders = Place.all.map(place => Text(place.path.trim_suffix("/")))
+  folders = model.folders()
+  matches = all.filter(said => said.near is not none).flat_map(said => said.extras)
   for folder in folders {
     held = model.at(folder)
     if not held.any(item => item.has_bytes()) or unsettled.at(folder) != held { continue }
@@ -220,9 +320,11 @@ fn check_no_container_is_missed(model: Model, all: [Said]) {
     }
 
     // An identical folder that's only hard links to this one isn't reported, and doesn't contain
-    // it.
-    linked_twins = folders.filter(twin => {
-      model.listing(twin) == model.listing(folder) and model.has_names(folder, model.at(twin))
+    // it. Nor is one that has a near folder's matches, if this is the better of the two to keep.
+    unlisted_twins = folders.filter(twin => {
+      is_hollow = matches.any(path => is_in_any(path, [twin]))
+      model.listing(twin) == model.listing(folder)
+        and (is_hollow or model.has_names(folder, model.at(twin)))
     })
 
     // If it's in no reported pair, the drive as it stands has no container for it, extras and all.
@@ -232,21 +334,87 @@ fn check_no_container_is_missed(model: Model, all: [Said]) {
     for other in folders {
       if overlap(other, folder) { continue }
 
-      expect not unsettled.apart_from(linked_twins).has_copies(other, held)
+      expect not unsettled.apart_from(unlisted_twins).has_copies(other, held)
       is_extra = extras.any(extra => "{other}/".starts_with("{extra}/"))
       if not is_in_pair and not is_extra {
-        expect not model.apart_from(linked_twins).has_copies(other, held)
+        expect not model.apart_from(unlisted_twins).has_copies(other, held)
       }
     }
   }
 }
 
+fn is_in_any(path: Str, folders: [Text]) -> Bool {
+  folders.any(folder => "{path}/".starts_with("{folder}/"))
+}
+
+// Returns true if a chain of near findings leads from `kept` back to `folder`.
+fn leads_back(all: [Said], kept: Str, folder: Str) -> Bool {
+  overlap(kept, folder) or all.any(said => {
+    said.near is some(near) and overlap(near, kept) and leads_back(all, said.kept, folder)
+  })
+}
+
+// Each outermost folder that's near a better one is reported, with the best folder to keep.
+fn check_near_choices(model: Model, all: [Said]) {
+  nears = all.filter_map(said => said.near)
+  extras = all.filter(said => said.near is none).flat_map(said => said.extras)
+  folders = model.folders().filter(folder => not is_in_any(folder, extras))
+  for folder in folders {
+    choices =
+      folders.filter(kept => model.is_near(folder, kept) and not leads_back(all, kept, folder))
+    said = all.first_where(said => said.near == folder) else {
+      if is_in_any(folder, nears) { continue }
+
+      // Any folder that this one is near was less fit to keep, and has gone to some other.
+      for kept in choices {
+        expect model.is_near(kept, folder)
+        expect model.newest_unmatched(folder, kept) >= model.newest_unmatched(kept, folder)
+        expect is_in_any(kept, nears) or leads_back(all, folder, kept)
+      }
+
+      continue
+    }
+
+    expect choices.has(said.kept) and nears.count(near => overlap(near, folder)) == 1
+    whole = choices.filter(kept => not is_in_any(kept, nears))
+    best = whole.map(kept => closeness(model, folder, kept)).min() else continue
+    expect whole.has(said.kept) and closeness(model, folder, said.kept) == best
+  }
+}
+
+fn closeness(model: Model, folder: Str, kept: Str) -> (Int, Int) {
+  (model.unmatched(folder, kept).size, -model.newest_unmatched(kept, folder))
+}
+
+// A folder that's extra without near findings is in no near pair, unless one above it is too, or
+// it was identical to a near folder's subfolder, and is now the better of the two to keep.
+fn check_extras_come_first(model: Model, all: [Said]) {
+  paired =
+    all.flat_map(said => if said.near is some(near) { [near, said.kept] } else { List<Text>() })
+  if paired.is_empty() { return }
+
+  plain = report(Model { ..model, near_limit: 0 })
+  expect plain.all(said => said.near is none)
+  nears = all.filter_map(said => said.near)
+  for said in plain {
+    if said.relation is :same_folder and is_in_any(said.kept, nears) and not nears.has(said.kept) {
+      continue
+    }
+
+    for folder in paired.filter(folder => is_in_any(folder, said.extras)) {
+      expect paired.any(outer => outer != folder and is_in_any(folder, [outer]))
+    }
+  }
+}
+
 fn check_report(model: Model) {
-  all = report()
+  all = report(model)
   for said in all { check_is_true(model, said) }
   check_extras_are_separate(model, all)
   check_wastes(model, all)
   check_no_container_is_missed(model, all)
+  check_near_choices(model, all)
+  check_extras_come_first(model, all)
   expect all.map(said => (said.relation == :same_file, -said.waste)).is_sorted()
 
   // Nothing at or below an extra entry is named again.
@@ -301,6 +469,37 @@ test "the same holds on a drive where folders share only some of their files" (p
   check_report(Model.build(picks.flat_map(((place, one, other)) => {
     [Step.write(place, one, body_of(one)), Step.write(place, other, body_of(other))]
   })))
+}
+
+test "the same holds on a drive of versions of one project" (
+  versions: Versions,
+  denied: u8?,
+  is_strict: Bool,
+) {
+  check_report(Model.of_words(drives.words_of(versions), denied, if is_strict { 1 } else { 20 }))
+}
+
+test "a drive on which a pair of subfolders once blocked an outer pair, by way of a third" {
+  versions: Versions = [
+    Version { home: :a, is_small: true, edits: [(0, :removed), (2, :symlink)] },
+    Version { home: :b_j, is_small: false, edits: [] },
+    Version { home: :a_k, is_small: false, edits: [(2, :symlink)] },
+    Version { home: :e, is_small: false, edits: [] },
+  ]
+
+  check_report(Model.of_words(drives.words_of(versions), 3, 20))
+}
+
+test "a drive on which a contained folder was once called near, when the one above it no longer was" {
+  versions: Versions = [
+    Version { home: :c, is_small: false, edits: [(0, :rewritten_later)] },
+    Version { home: :b, is_small: true, edits: [] },
+    Version { home: :a, is_small: false, edits: [(7, :empty), (2, :renamed)] },
+    Version { home: :a_j, is_small: false, edits: [(1, :removed), (2, :renamed)] },
+    Version { home: :b_j, is_small: false, edits: [(1, :rewritten)] },
+  ]
+
+  check_report(Model.of_words(drives.words_of(versions), none, 20))
 }
 
 test "a drive on which a container was once missed" {

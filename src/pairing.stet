@@ -72,24 +72,46 @@ fn Pairer.yields_to(self, folder: EntryId, kept: EntryId) -> Bool {
     or @preference(kept, folder) < @preference(folder, kept)
 }
 
-// Pairs each outermost folder that's near with the first kept folder that will do.
-fn Pairer.pair_up(edit self, edit neighbors: Neighbors) {
-  tree = @listings.tree
+fn Pairer.is_inside_near(self, id: EntryId) -> Bool {
+  @pair_of[id] is some(pair) and @pairs[pair].near != id
+}
+
+// Returns a search among the folders that aren't extra, and that `is_wanted` accepts.
+fn Pairer.neighbors(self, listings: Listings, is_wanted: fn(EntryId) -> Bool) -> Neighbors {
+  from listings
+
+  wanted = List.filled_by(@standings.size, id => @standings[id] is not :extra and is_wanted(id))
+  Neighbors.among(listings, wanted)
+}
+
+// Pairs each outermost folder that's near with the first kept folder that will do. Those are either
+// all inside near folders, or all outside them.
+fn Pairer.pair_up(edit self, listings: Listings, keeps_inside: Bool) {
+  tree = listings.tree
+  var neighbors = @neighbors(listings, id => @is_inside_near(id) == keeps_inside)
   var progress = List.filled(tree.entries.size, Progress.waiting), stack = List<EntryId>()
   for id in 0..tree.entries.size {
     if progress[id] is :waiting { stack.push(id) }
     while stack.last() is some(folder) {
       progress[folder] = :started
-      can_be_near = @standings[folder] is not :extra and @pair_of[folder] is none
-      if can_be_near
-          and neighbors.find(folder, (other, _) => {
-            @yields_to(folder, other) and not @leads_back(other, folder)
-          }) is some(kept) {
-        // The folders above the kept one go first, since their pairs would outrank this one.
-        above = tree.ancestors(kept).filter(outer => progress[outer] is not :done)
-        if not above.is_empty() and above.all(outer => progress[outer] is :waiting) {
-          for outer in above { progress[outer] = :started }
-          stack.extend(above)
+      is_paired = @pair_of[folder] is not none or @pairs_below.has(folder)
+      found = if is_paired or @standings[folder] is :extra {
+        none
+      } else {
+        neighbors.find(folder, (other, _) => {
+          @is_inside_near(other) == keeps_inside
+            and @yields_to(folder, other)
+            and not @leads_back(other, folder)
+        })
+      }
+
+      if found is some(kept) {
+        // The kept folder and those above it go first. If their pairs lead to a folder above this
+        // one, they outrank it.
+        first = ([kept] + tree.ancestors(kept)).filter(other => progress[other] is not :done)
+        if not first.is_empty() and first.all(other => progress[other] is :waiting) {
+          for other in first { progress[other] = :started }
+          stack.extend(first)
           continue
         }
 
@@ -123,25 +145,30 @@ fn Pairer.best_kept(self, edit neighbors: Neighbors, near: EntryId) -> EntryId? 
   none
 }
 
+// Once it's known which folders are near, gives each the best folder to keep.
+fn Pairer.improve(edit self, listings: Listings) {
+  var among_whole = @neighbors(listings, id => @pair_of[id] is none)
+  var among_near = @neighbors(listings, id => @pair_of[id] is not none)
+  for index in 0..@pairs.size {
+    near = @pairs[index].near
+    kept = @best_kept(edit among_whole, near)
+      else @best_kept(edit among_near, near)
+      else panic("the first kept folder still will do")
+    @pairs[index].kept = kept
+    @rely_on(kept)
+  }
+}
+
 // Returns the pairs. No near folder is inside another, and no folder of a pair is extra.
 pub fn choose(listings: Listings, standings: [Standing]) -> List<Pair> {
   var pairer = Pairer { listings, standings, pair_of: List.filled(standings.size, none) }
-  var among_all = Neighbors.among(listings, standings.map(standing => standing is not :extra))
-  pairer.pair_up(edit among_all)
 
-  // Only now is it known which folders aren't near themselves, and so are better to keep.
-  is_whole = List.filled_by(standings.size, id => {
-    standings[id] is not :extra and pairer.pair_of[id] is none
-  })
-
-  var among_whole = Neighbors.among(listings, is_whole)
-  for index in 0..pairer.pairs.size {
-    near = pairer.pairs[index].near
-    kept = pairer.best_kept(edit among_whole, near)
-      else pairer.best_kept(edit among_all, near)
-      else panic("the first kept folder still will do")
-    pairer.pairs[index].kept = kept
-    pairer.rely_on(kept)
+  // A near folder's subfolder is kept only as a last resort, so as not to block a better pair.
+  for keeps_inside in [false, true] {
+    count = pairer.pairs.size
+    pairer.pair_up(listings, keeps_inside)
+    if pairer.pairs.size == count { break }
+    pairer.improve(listings)
   }
 
   take pairer.pairs

@@ -44,7 +44,7 @@ test "all the versions are near the newest, in whatever order they come" (times:
 test "one version is kept even if each is newer than the one before, in a circle" {
   for name in ["a", "b", "c"] { make("{name}/p,q,r,s") }
   make("a/x@3 a/y@0 b/y@3 b/z@0 c/z@3 c/x@0")
-  expect paired() == "a>c b>c"
+  expect paired() == "b>a c>a"
 }
 
 test "a kept folder is near itself only if there's no other" {
@@ -74,4 +74,9 @@ test "the outermost pair outranks one between its subfolders, whichever is scann
 test "a subfolder of a kept folder can be near a third" {
   make("a/x a/plan=1 a/s/p,q,r,t,u b/x b/plan=2@1 b/s/p,q,r,t,u c/p,q,r,t c/own@2")
   expect paired() == "a>b b/s>c"
+}
+
+test "a near folder's subfolder is kept if no other will do" {
+  make("a/x,y,z a/s/p,q,r,own k/x,y,z k/s/p,q,r k/mine@1 o/p,q,r,own,more")
+  expect paired() == "a>k o>a/s"
 }

@@ -386,6 +386,14 @@ test "a kept folder's subfolder isn't extra for the near one's" {
   expect found() == ["6: k ~ a, only a/s/own"]
 }
 
+test "a kept folder's subfolder is extra for the near one as a whole, but not for its subfolder" {
+  make("a/e,f,g,h,x,y,z,own a/s/p a/s/v=1 k/e,f,g,h,x,y,z k/s/p k/s/v=2 k/old/p k/old/v=1")
+  near = "8: k ~ a, only a/own, diff a/s/v"
+  expect found() == [near, "1: k/old/v = a/s/v", "1: k/old/p = k/s/p"]
+  make("k/old/x")
+  expect found() == [near, "3: a has k/old"]
+}
+
 test "a third copy of a matching subfolder is extra for the kept one's" {
   make("a/x a/v=1 a/s/p,q,r k/x k/v=2@1 k/s/p,q,r z/p,q,r")
   expect found() == ["4: k ~ a, diff a/v", "3: k/s == z"]
