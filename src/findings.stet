@@ -219,7 +219,7 @@ fn Planner.with_folders(take self, containers: Containers, candidates: [Twins]) 
 
 // A near folder's subfolder can't be extra in this plan, so it stands as it did in an earlier one.
 fn Planner.standing(self, id: EntryId, earlier: Standing) -> Standing {
-  if @tree.entries[id].kind is not :folder(_) or @is_in_near_folder(id) { return earlier }
+  if @is_in_near_folder(id) { return earlier }
   match @roles[id] {
     :undecided | :matched(_) => :free
     :kept => :kept
@@ -239,7 +239,10 @@ fn plan_folders(tree: Tree, contents: Contents, near_limit: Limit) -> Planner {
   var pairs = List<Pair>(), tried = List<List<Standing>>()
   var standings = List.filled(tree.entries.size, Standing.free)
   loop {
-    for id, edit standing in standings { standing = planner.standing(id, standing) }
+    for id, edit standing in standings {
+      if listings.can_be_paired(id) { standing = planner.standing(id, standing) }
+    }
+
     if tried.has(standings) { return planner }
 
     chosen = pairing.choose(listings, standings)

@@ -19,6 +19,9 @@ pub type Label = Size
 // A file has no label if it has no copy. Nor has what couldn't be compared.
 type Part = folder | file(Label?)
 
+// A bit for each label in a folder, which labels share if there are many.
+type Signature = [u64; 4]
+
 data Child { id: EntryId, name: NameId, part: Part }
 
 // Each list but `holders` has an item for each entry.
@@ -29,7 +32,9 @@ pub type Listings {
   pub readonly holders: List<List<EntryId>>,  // for each label, its files in ascending order
   pub readonly file_counts: List<Size>,       // at any depth
   pub readonly allowances: List<Size>,        // the most unmatched files with which it can be near
-  children: List<List<Child>>,                // in the order of their names' numbers
+  signatures: List<Signature>,
+  pub readonly lone_counts: List<Size>,  // of the files that no other has the label of
+  children: List<List<Child>>,           // in the order of their names' numbers
 }
 
 pub fn Listings.new(tree: Tree, contents: Contents, limit: Limit) -> Listings {
@@ -51,9 +56,18 @@ pub fn Listings.new(tree: Tree, contents: Contents, limit: Limit) -> Listings {
   count = tree.entries.size
   var file_counts = List<Size>.filled(count, 0), allowances = List<Size>.filled(count, 0)
   var children = List.filled(count, List<Child>()), is_known = List.filled(count, true)
+  var signatures = List<Signature>.filled(count, [0; 4]), lone_counts = List<Size>.filled(count, 0)
   for id, entry in reverse tree.entries {
     part: Part = if entry.kind is :folder(_) { :folder } else { :file(labels[id]) }
-    if part is :file(_) { file_counts[id] = 1 }
+    if part is :file(label) {
+      file_counts[id] = 1
+      if label is some(bit) and holders[bit].size > 1 {
+        signatures[id][bit / 64 % 4] = u64(1) << (bit % 64)
+      } else {
+        lone_counts[id] = 1
+      }
+    }
+
     if entry.problem is not none or entry.kind is :other { is_known[id] = false }
     if is_known[id] {
       allowances[id] = min(limit, file_counts[id] / (matches_per_unmatched + 1))
@@ -64,10 +78,27 @@ pub fn Listings.new(tree: Tree, contents: Contents, limit: Limit) -> Listings {
     parent = entry.parent else continue
     children[parent].push(Child { id, name: names[id], part })
     file_counts[parent] += file_counts[id]
+    lone_counts[parent] += lone_counts[id]
+    for word in 0..4 { signatures[parent][word] |= signatures[id][word] }
     if not is_known[id] { is_known[parent] = false }
   }
 
-  Listings { tree, names, labels, holders, file_counts, allowances, children }
+  Listings {
+    tree,
+    names,
+    labels,
+    holders,
+    file_counts,
+    allowances,
+    signatures,
+    lone_counts,
+    children,
+  }
+}
+
+// Returns false for a file, and for a folder with too few files that anything could match.
+pub fn Listings.can_be_paired(self, id: EntryId) -> Bool {
+  @file_counts[id] - @lone_counts[id] >= matches_per_unmatched
 }
 
 // What another folder has at a file's path.
@@ -114,11 +145,21 @@ pub fn Listings.walk(
   }
 }
 
+// Returns a number that the folder's unmatched files can't be fewer than, without visiting them.
+fn Listings.fewest_unmatched(self, folder: EntryId, kept: EntryId) -> Int {
+  var count = @lone_counts[folder]
+  for word in 0..4 {
+    count += (@signatures[folder][word] & ~@signatures[kept][word]).count_ones()
+  }
+
+  count
+}
+
 // Returns how many of the folder's files are unmatched, or none unless it's near `kept`.
 pub fn Listings.unmatched_if_near(self, folder: EntryId, kept: EntryId) -> Size? {
-  if @tree.overlap(folder, kept) { return none }
-
   allowance = @allowances[folder]
+  if @fewest_unmatched(folder, kept) > allowance or @tree.overlap(folder, kept) { return none }
+
   var unmatched = 0, has_real_copy = false
   var first_match = @tree.entries[folder].end, last_match = folder
   is_allowed = @walk(folder, kept, (file, counterpart) => {

@@ -355,10 +355,16 @@ fn leads_back(all: [Said], kept: Str, folder: Str) -> Bool {
 }
 
 // Each outermost folder that's near a better one is reported, with the best folder to keep.
-fn check_near_choices(model: Model, all: [Said]) {
+fn check_near_choices(model: Model, all: [Said], plain: [Said]) {
   nears = all.filter_map(said => said.near)
   extras = all.filter(said => said.near is none).flat_map(said => said.extras)
-  folders = model.folders().filter(folder => not is_in_any(folder, extras))
+
+  // A near folder's subfolder isn't listed as extra, but if it could be, it's not one to keep.
+  hidden = plain
+    .flat_map(said => said.extras)
+    .filter(extra => { is_in_any(extra, nears) and not nears.has(extra) })
+
+  folders = model.folders().filter(folder => not is_in_any(folder, extras + hidden))
   for folder in folders {
     choices =
       folders.filter(kept => model.is_near(folder, kept) and not leads_back(all, kept, folder))
@@ -388,12 +394,9 @@ fn closeness(model: Model, folder: Str, kept: Str) -> (Int, Int) {
 
 // A folder that's extra without near findings is in no near pair, unless one above it is too, or
 // it was identical to a near folder's subfolder, and is now the better of the two to keep.
-fn check_extras_come_first(model: Model, all: [Said]) {
+fn check_extras_come_first(all: [Said], plain: [Said]) {
   paired =
     all.flat_map(said => if said.near is some(near) { [near, said.kept] } else { List<Text>() })
-  if paired.is_empty() { return }
-
-  plain = report(Model { ..model, near_limit: 0 })
   expect plain.all(said => said.near is none)
   nears = all.filter_map(said => said.near)
   for said in plain {
@@ -413,8 +416,10 @@ fn check_report(model: Model) {
   check_extras_are_separate(model, all)
   check_wastes(model, all)
   check_no_container_is_missed(model, all)
-  check_near_choices(model, all)
-  check_extras_come_first(model, all)
+  has_near = all.any(said => said.near is not none)
+  plain = if has_near { report(Model { ..model, near_limit: 0 }) } else { all }
+  check_near_choices(model, all, plain)
+  check_extras_come_first(all, plain)
   expect all.map(said => (said.relation == :same_file, -said.waste)).is_sorted()
 
   // Nothing at or below an extra entry is named again.

@@ -47,12 +47,12 @@ fn Probes.cost(self, listings: Listings) -> Int {
 // of wrappers, or of snapshots that are hard links, would each be compared with all the others.
 fn cheapest_probes(listings: Listings, folder: EntryId) -> Probes? {
   tree = listings.tree
+  spare = try Size.of(listings.allowances[folder] - listings.lone_counts[folder])
   var files = List<EntryId>()
   for id in folder..tree.entries[folder].end {
     if copy_count(listings, id) > 0 { files.push(id) }
   }
 
-  spare = try Size.of(listings.allowances[folder] - (listings.file_counts[folder] - files.size))
   files.sort_by_int(file => copy_count(listings, file))
 
   // At most `spare` of these are unmatched, some match is a real copy, and they aren't all in the

@@ -124,8 +124,9 @@ fn Pairer.pair_up(edit self, listings: Listings, keeps_inside: Bool) {
   }
 }
 
-// Returns the best folder to keep for a near one, of those that the search can find.
-fn Pairer.best_kept(self, edit neighbors: Neighbors, near: EntryId) -> EntryId? {
+// Returns the best folder to keep for a pair's near one, of those that the search can find.
+fn Pairer.best_kept(self, edit neighbors: Neighbors, index: Size) -> EntryId? {
+  near = @pairs[index].near
   var found = List<((Size, Size), EntryId)>()
   _ = neighbors.find(near, (other, unmatched) => {
     found.push(((unmatched, @listings.tree.entries[other].rank), other))
@@ -134,12 +135,15 @@ fn Pairer.best_kept(self, edit neighbors: Neighbors, near: EntryId) -> EntryId? 
 
   found.sort()
   for tied in found.chunks_by(((closeness, _)) => closeness) {
-    var ids = tied.map(((_, id)) => id).filter(id => @pair_of[id] is none or @yields_to(near, id))
+    var ids = tied.map(((_, id)) => id)
     if ids.size > 1 {
       ids = ids.map(id => (@preference(id, near), id)).sorted().map(((_, id)) => id)
     }
 
-    if ids.first_where(id => not @leads_back(id, near)) is some(best) { return best }
+    for id in ids {
+      if @pairs[index].kept == id { return id }
+      if (@pair_of[id] is none or @yields_to(near, id)) and not @leads_back(id, near) { return id }
+    }
   }
 
   none
@@ -150,9 +154,8 @@ fn Pairer.improve(edit self, listings: Listings) {
   var among_whole = @neighbors(listings, id => @pair_of[id] is none)
   var among_near = @neighbors(listings, id => @pair_of[id] is not none)
   for index in 0..@pairs.size {
-    near = @pairs[index].near
-    kept = @best_kept(edit among_whole, near)
-      else @best_kept(edit among_near, near)
+    kept = @best_kept(edit among_whole, index)
+      else @best_kept(edit among_near, index)
       else panic("the first kept folder still will do")
     @pairs[index].kept = kept
     @rely_on(kept)

@@ -13,16 +13,15 @@ def write(path, contents):
         file.write(contents)
 
 
-def expect_summary(top, summary):
-    run = subprocess.run(
-        [os.environ["PROGRAM"], top], capture_output=True, text=True, check=True, timeout=120
-    )
+def expect_summary(top, summary, *options):
+    command = [os.environ["PROGRAM"], *options, top]
+    run = subprocess.run(command, capture_output=True, text=True, check=True, timeout=120)
     assert run.stdout.splitlines()[-1] == summary, (top, run.stdout[-500:])
 
 
 def cpu_seconds(top, summary):
     before = os.times()
-    expect_summary(top, summary)
+    expect_summary(top, summary, "--near", "0")
     after = os.times()
     user = after.children_user - before.children_user
     return user + after.children_system - before.children_system
@@ -58,7 +57,7 @@ for n in range(COUNT // 2):
 expect_summary("alike", "Scanned 5,000 files in 1 folder: 48.8 MiB wasted in 2,500 findings.")
 
 # Each folder has its own pick of a few common files, so none contains another. The files are holes,
-# to spare the disk.
+# to spare the disk. These folders are near each other, which versions.py tests.
 picks = list(itertools.combinations(range(1, 19), 6))
 for n, sizes in enumerate(picks):
     for size in sizes:
