@@ -283,6 +283,7 @@ fn is_matched_by_path(tree: Tree, contents: Contents, finding: Finding, near: Ne
 }
 
 fn is_rest_listed(tree: Tree, finding: Finding, near: Near) -> Bool {
+  require finding.kept < tree.entries.size
   claim if result { lists_the_rest(tree, finding, near) }
 
   if tree.overlap(near.folder, finding.kept) { return false }

@@ -3,6 +3,7 @@
 import ./audit
 import ./contents { Contents, are_alike }
 import ./findings { Finding }
+import ./likeness { Near }
 import ./tree { EntryId, FileId, Tree }
 
 // True if the entry is at or below one of this finding's extras.
@@ -41,10 +42,52 @@ pub spec fn keeps_copies(tree: Tree, groups: [List<FileId>], finding: Finding) -
   }
 }
 
+// What I remove from a near folder, going by the report, is just what's called extra above. Nothing
+// in the folder had a problem.
+spec fn leaves_just_the_lines(tree: Tree, finding: Finding, near: Near) -> Bool {
+  tree.entries.get(near.folder) is some(folder) and every id, entry in tree.entries {
+    is_inside = near.folder <= id < folder.end
+    has_line = any line in near.unmatched { line.file == id }
+    is_extra_in(tree, finding, id) == (is_inside and entry.kind is not :folder(_) and not has_line)
+      and (not is_inside or (entry.problem is none and entry.kind is not :other))
+  }
+}
+
+// Each of the files that has no line is like the kept folder's entry at the same relative path.
+spec fn matches_by_path(tree: Tree, groups: [List<FileId>], finding: Finding, near: Near) -> Bool {
+  every file in finding.extras {
+    tree.entries.get(file) is some(entry) and any at, other in tree.entries {
+      audit.have_one_path(tree, near.folder, file, finding.kept, at)
+        and are_alike(tree, groups, entry, other)
+    }
+  }
+}
+
+spec fn is_true_if_near(tree: Tree, groups: [List<FileId>], finding: Finding) -> Bool {
+  :near(near) = finding.relation else return true
+  leaves_just_the_lines(tree, finding, near) and matches_by_path(tree, groups, finding, near)
+}
+
+// It's as safe to act on only some of the findings.
+pub proof fn some_lose_nothing(
+  tree: Tree,
+  groups: [List<FileId>],
+  found: [Finding],
+  chosen: [Finding],
+) {
+  require loses_nothing(tree, groups, found)
+  require every finding in chosen {
+    any other in found { identical(other, finding) }
+  }
+
+  claim loses_nothing(tree, groups, chosen)
+}
+
 pub spec fn are_kept(tree: Tree, groups: [List<FileId>], found: [Finding]) -> Bool {
   opaque
   loses_nothing(tree, groups, found)
-    and every finding in found { keeps_copies(tree, groups, finding) }
+    and (every finding in found { keeps_copies(tree, groups, finding) })
+    and every finding in found { is_true_if_near(tree, groups, finding) }
 }
 
 pub proof fn follow_from_audit(

@@ -8,7 +8,7 @@ import ./promises
 import ./reading
 import ./recheck
 import ./scan { Drive }
-import ./tree { EntryId, FileId, Tree }
+import ./tree { EntryId, FileId, Problem, Tree }
 
 // People delete what the report calls extra, so it's better to print nothing than a wrong one.
 fn audited_findings(tree: Tree, groups: [List<FileId>], near_limit: Limit) -> List<Finding> {
@@ -22,6 +22,18 @@ fn audited_findings(tree: Tree, groups: [List<FileId>], near_limit: Limit) -> Li
 
   proof promises.follow_from_audit(tree, groups, contents, found, audit.extras_of(found))
   found
+}
+
+fn flag_all(edit tree: Tree, problems: [(EntryId, Problem)]) {
+  claim tree.only_adds_flags_to(old tree)
+  claim every problem in problems { tree.is_flagged(problem.0) }
+
+  for at, (id, problem) in problems {
+    invariant tree.only_adds_flags_to(old tree)
+    invariant every done in problems[..at] { tree.is_flagged(done.0) }
+
+    tree.flag(id, problem)
+  }
 }
 
 fn unmatched_files(found: [Finding]) -> List<EntryId> {
@@ -47,12 +59,13 @@ fn conclude(take drive: Drive, matches: Matches, near_limit: Limit) -> (Tree, Li
 
   var problems = recheck.find_problems(drive, Contents.of(drive.tree, matches.groups))
   loop {
-    for at, (id, problem) in problems {
-      invariant every done in problems[..at] { drive.tree.is_flagged(done.0) }
-
-      drive.tree.flag(id, problem)
+    invariant every id: EntryId {
+      if recheck.has_failed(id) {
+        drive.tree.is_flagged(id) or any problem in problems { problem.0 == id }
+      }
     }
 
+    flag_all(edit drive.tree, problems)
     found = audited_findings(drive.tree, matches.groups, near_limit)
 
     // An unmatched file may have no copy, and so never have been opened. If it has a problem, its
