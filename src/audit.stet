@@ -259,9 +259,6 @@ fn is_at_same_path(tree: Tree, a_top: EntryId, a: EntryId, b_top: EntryId, b: En
 
   var one = a, other = b
   while one != a_top and other != b_top {
-    invariant have_one_path(tree, a_top, a, b_top, b)
-      == have_one_path(tree, a_top, one, b_top, other)
-
     one_parent = tree.entries[one].parent else return false
     other_parent = tree.entries[other].parent else return false
     if one_parent >= one or tree.entries[one].name != tree.entries[other].name { return false }

@@ -28,12 +28,7 @@ fn flag_all(edit tree: Tree, problems: [(EntryId, Problem)]) {
   claim tree.only_adds_flags_to(old tree)
   claim every problem in problems { tree.is_flagged(problem.0) }
 
-  for at, (id, problem) in problems {
-    invariant tree.only_adds_flags_to(old tree)
-    invariant every done in problems[..at] { tree.is_flagged(done.0) }
-
-    tree.flag(id, problem)
-  }
+  for (id, problem) in problems { tree.flag(id, problem) }
 }
 
 fn unmatched_files(found: [Finding]) -> List<EntryId> {
@@ -51,9 +46,7 @@ fn conclude(take drive: Drive, matches: Matches, near_limit: Limit) -> (Tree, Li
     if recheck.has_failed(id) { result.0.is_flagged(id) }
   }
 
-  for at, trouble in matches.troubles {
-    invariant every done in matches.troubles[..at] { drive.tree.is_file_flagged(done.file) }
-
+  for trouble in matches.troubles {
     drive.tree.flag(drive.tree.files[trouble.file].names[0], trouble.problem)
   }
 
