@@ -159,12 +159,12 @@ fn Planner.container_with_extras(self, containers: Containers, twins: Twins) -> 
   if are_real_copies and not @is_outranked(container, twins) { container } else { none }
 }
 
-// Returns true if a hollow folder can be kept for the others, which are identical to it.
+// Returns true if a hollow folder can be kept for the others, which are identical to it. A near
+// one's subfolder can't if they're where its matches are kept.
 fn Planner.can_stand_for(self, folder: EntryId, others: Twins) -> Bool {
-  twins_of_matches = @last_twins[folder..@tree.entries[folder].end]
-  not @is_outranked(folder, others)
-    and not twins_of_matches.any(twin => others.holds(@tree, twin))
-    and @can_go(others)
+  is_circular = @is_in_near_folder(folder)
+    and @last_twins[folder..@tree.entries[folder].end].any(twin => others.holds(@tree, twin))
+  not is_circular and not @is_outranked(folder, others) and @can_go(others)
 }
 
 fn Planner.settle_folders(edit self, containers: Containers, all_twins: Twins) {
@@ -218,10 +218,11 @@ fn Planner.with_folders(take self, containers: Containers, candidates: [Twins]) 
 }
 
 // A near folder's subfolder can't be extra in this plan, so it stands as it did in an earlier one.
+// And a folder that was kept still counts as such, so that a tie doesn't flip between plans.
 fn Planner.standing(self, id: EntryId, earlier: Standing) -> Standing {
   if @is_in_near_folder(id) { return earlier }
   match @roles[id] {
-    :undecided | :matched(_) => :free
+    :undecided | :matched(_) => if earlier is :kept { :kept } else { :free }
     :kept => :kept
     :extra(_) => :extra
   }

@@ -404,6 +404,15 @@ fn check_extras_come_first(all: [Said], plain: [Said]) {
       continue
     }
 
+    // A pair also outranks a finding that has the near one's matches as copies of the kept one's.
+    is_outranked = said.relation is :contained and all.any(pair => {
+      pair.near is some(near)
+        and near.starts_with("{said.kept}/")
+        and said.extras.any(extra => is_in_any(extra, [pair.kept]))
+    })
+
+    if is_outranked { continue }
+
     for folder in paired.filter(folder => is_in_any(folder, said.extras)) {
       expect paired.any(outer => outer != folder and is_in_any(folder, [outer]))
     }
@@ -505,6 +514,17 @@ test "a drive on which a contained folder was once called near, when the one abo
   ]
 
   check_report(Model.of_words(drives.words_of(versions), none, 20))
+}
+
+test "a drive on which a contained folder was once called near, after a tie flipped" {
+  versions: Versions = [
+    Version { home: :a_j, is_small: false, edits: [(0, :symlink)] },
+    Version { home: :b, is_small: true, edits: [(0, :empty)] },
+    Version { home: :a_k, is_small: true, edits: [] },
+    Version { home: :e, is_small: false, edits: [(1, :rewritten)] },
+  ]
+
+  check_report(Model.of_words(drives.words_of(versions), 1, 20))
 }
 
 test "a drive on which a container was once missed" {

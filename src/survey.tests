@@ -376,6 +376,15 @@ test "a folder that's identical to a near one is extra, even inside the kept one
   expect found() == ["5: a == k/old", "4: k ~ a, diff a/v"]
 }
 
+test "identical folders stay a finding if a subfolder of one is near the folder above the other" {
+  for folder in ["a", "k/c"] {
+    make("{folder}/p {folder}/u/q,r,s {folder}/u/c/p {folder}/u/v=1")
+  }
+
+  make("k/q,r,s,own")
+  expect found() == ["6: a == k/c", "4: k ~ a/u, only a/u/v"]
+}
+
 test "a contained folder isn't near, though its container can be" {
   make("a/p,q,r,s,t,u a/v=1 b/p,q,r,s,t,u b/v=2@1 c/p,q,r,s c/w=1")
   expect found() == ["6: b ~ a, diff a/v", "5: a has c"]
