@@ -328,6 +328,8 @@ fn check_no_container_is_missed(model: Model, all: [Said]) {
     })
 
     // If it's in no reported pair, the drive as it stands has no container for it, extras and all.
+    // That doesn't apply if it has the last copy of something.
+    can_go = unsettled.apart_from([folder]).has_copies("d", held)
     pairs = all.filter(said => said.relation != :same_file)
     is_in_pair = pairs.any(said => overlap(said.kept, folder))
     extras = pairs.flat_map(said => said.extras)
@@ -336,7 +338,7 @@ fn check_no_container_is_missed(model: Model, all: [Said]) {
 
       expect not unsettled.apart_from(unlisted_twins).has_copies(other, held)
       is_extra = extras.any(extra => "{other}/".starts_with("{extra}/"))
-      if not is_in_pair and not is_extra {
+      if can_go and not is_in_pair and not is_extra {
         expect not model.apart_from(unlisted_twins).has_copies(other, held)
       }
     }
@@ -525,6 +527,18 @@ test "a drive on which a contained folder was once called near, after a tie flip
   ]
 
   check_report(Model.of_words(drives.words_of(versions), 1, 20))
+}
+
+test "a folder's containers have only extra copies of some of its files, so it has to stay" {
+  versions: Versions = [
+    Version { home: :e, is_small: false, edits: [(2, :removed)] },
+    Version { home: :c, is_small: true, edits: [(0, :symlink)] },
+    Version { home: :b_j, is_small: false, edits: [] },
+    Version { home: :b, is_small: false, edits: [(2, :renamed), (0, :empty)] },
+    Version { home: :c_j, is_small: false, edits: [] },
+  ]
+
+  check_report(Model.of_words(drives.words_of(versions), 0, 1))
 }
 
 test "a drive on which a container was once missed" {
