@@ -217,15 +217,35 @@ fn Planner.with_folders(take self, containers: Containers, candidates: [Twins]) 
   }
 }
 
-// A near folder's subfolder can't be extra in this plan, so it stands as it did in an earlier one.
-// And a folder that was kept still counts as such, so that a tie doesn't flip between plans.
-fn Planner.standing(self, id: EntryId, earlier: Standing) -> Standing {
-  if @is_in_near_folder(id) { return earlier }
+fn Planner.standing(self, id: EntryId) -> Standing {
   match @roles[id] {
-    :undecided | :matched(_) => if earlier is :kept { :kept } else { :free }
+    :undecided | :matched(_) => :free
     :kept => :kept
     :extra(_) => :extra
   }
+}
+
+// Folders stand as they did in the plan with no pairs, unless they're extra now. But below a pair's
+// kept folder, a finding of that plan may have been outranked, so there only this one counts.
+fn Planner.standings(
+  self,
+  listings: Listings,
+  pairs: [Pair],
+  unpaired: [Standing],
+) -> List<Standing> {
+  var below_kept = BitSet.new()
+  for pair in pairs {
+    _ = below_kept.add_range(pair.kept + 1, @tree.entries[pair.kept].end)
+  }
+
+  List.filled_by(unpaired.size, id => {
+    is_settled_anew = below_kept.has(id) and not @is_in_near_folder(id)
+    match @standing(id) {
+      _ if not listings.can_be_paired(id) => Standing.free
+      :extra => :extra
+      :free | :kept => if is_settled_anew { @standing(id) } else { unpaired[id] }
+    }
+  })
 }
 
 // An extra folder is in no near pair, but a pair outranks the findings between its subfolders,
@@ -237,16 +257,20 @@ fn plan_folders(tree: Tree, contents: Contents, near_limit: Limit) -> Planner {
   if near_limit == 0 { return planner }
 
   listings = Listings.new(tree, contents, near_limit)
+  unpaired = List.filled_by(tree.entries.size, id => planner.standing(id))
   var pairs = List<Pair>(), tried = List<List<Standing>>()
-  var standings = List.filled(tree.entries.size, Standing.free)
   loop {
-    for id, edit standing in standings {
-      if listings.can_be_paired(id) { standing = planner.standing(id, standing) }
+    standings = planner.standings(listings, pairs, unpaired)
+
+    // Choosing again from the same standings could go on forever, so then pairs are only dropped.
+    chosen = if tried.has(standings) {
+      pairs.filter(
+        pair => standings[pair.near] is not :extra and standings[pair.kept] is not :extra
+      )
+    } else {
+      pairing.choose(listings, standings)
     }
 
-    if tried.has(standings) { return planner }
-
-    chosen = pairing.choose(listings, standings)
     if chosen == pairs { return planner }
 
     pairs = chosen

@@ -356,17 +356,33 @@ fn leads_back(all: [Said], kept: Str, folder: Str) -> Bool {
   })
 }
 
+// A folder that's extra without near findings is in no near pair, unless its finding may have been
+// outranked: it's below a pair's kept folder, and isn't a near one's subfolder with matches.
+fn is_barred(all: [Said], plain: [Said], folder: Str) -> Bool {
+  pairs = all.filter(said => said.near is not none)
+  is_hollow = pairs.any(said => {
+    said.near != folder
+      and said.near is some(near)
+      and is_in_any(folder, [near])
+      and said.extras.any(path => is_in_any(path, [folder]))
+  })
+
+  is_paired = pairs.any(said => said.kept == folder)
+  is_freed = pairs.any(said => folder.starts_with("{said.kept}/")) and (is_paired or not is_hollow)
+  is_in_any(folder, plain.flat_map(said => said.extras)) and not is_freed
+}
+
 // Each outermost folder that's near a better one is reported, with the best folder to keep.
 fn check_near_choices(model: Model, all: [Said], plain: [Said]) {
   nears = all.filter_map(said => said.near)
   extras = all.filter(said => said.near is none).flat_map(said => said.extras)
 
-  // A near folder's subfolder isn't listed as extra, but if it could be, it's not one to keep.
-  hidden = plain
-    .flat_map(said => said.extras)
-    .filter(extra => { is_in_any(extra, nears) and not nears.has(extra) })
+  expect plain.all(said => said.near is none)
+  folders = model.folders().filter(folder => {
+    not is_in_any(folder, extras) and not is_barred(all, plain, folder)
+  })
 
-  folders = model.folders().filter(folder => not is_in_any(folder, extras + hidden))
+  expect nears.all(near => folders.has(near))
   for folder in folders {
     choices =
       folders.filter(kept => model.is_near(folder, kept) and not leads_back(all, kept, folder))
@@ -394,33 +410,6 @@ fn closeness(model: Model, folder: Str, kept: Str) -> (Int, Int) {
   (model.unmatched(folder, kept).size, -model.newest_unmatched(kept, folder))
 }
 
-// A folder that's extra without near findings is in no near pair, unless one above it is too, or
-// it was identical to a near folder's subfolder, and is now the better of the two to keep.
-fn check_extras_come_first(all: [Said], plain: [Said]) {
-  paired =
-    all.flat_map(said => if said.near is some(near) { [near, said.kept] } else { List<Text>() })
-  expect plain.all(said => said.near is none)
-  nears = all.filter_map(said => said.near)
-  for said in plain {
-    if said.relation is :same_folder and is_in_any(said.kept, nears) and not nears.has(said.kept) {
-      continue
-    }
-
-    // A pair also outranks a finding that has the near one's matches as copies of the kept one's.
-    is_outranked = said.relation is :contained and all.any(pair => {
-      pair.near is some(near)
-        and near.starts_with("{said.kept}/")
-        and said.extras.any(extra => is_in_any(extra, [pair.kept]))
-    })
-
-    if is_outranked { continue }
-
-    for folder in paired.filter(folder => is_in_any(folder, said.extras)) {
-      expect paired.any(outer => outer != folder and is_in_any(folder, [outer]))
-    }
-  }
-}
-
 fn check_report(model: Model) {
   all = report(model)
   for said in all { check_is_true(model, said) }
@@ -430,7 +419,6 @@ fn check_report(model: Model) {
   has_near = all.any(said => said.near is not none)
   plain = if has_near { report(Model { ..model, near_limit: 0 }) } else { all }
   check_near_choices(model, all, plain)
-  check_extras_come_first(all, plain)
   expect all.map(said => (said.relation == :same_file, -said.waste)).is_sorted()
 
   // Nothing at or below an extra entry is named again.
@@ -539,6 +527,28 @@ test "a folder's containers have only extra copies of some of its files, so it h
   ]
 
   check_report(Model.of_words(drives.words_of(versions), 0, 1))
+}
+
+test "a drive on which a contained folder was once called near, after a container changed" {
+  versions: Versions = [
+    Version { home: :e, is_small: false, edits: [(2, :rewritten_later)] },
+    Version { home: :c_j, is_small: false, edits: [(1, :rewritten)] },
+    Version { home: :a, is_small: false, edits: [(2, :renamed), (0, :removed)] },
+    Version { home: :a_j, is_small: false, edits: [(2, :rewritten), (0, :rewritten_later)] },
+  ]
+
+  check_report(Model.of_words(drives.words_of(versions), none, 1))
+}
+
+test "a drive on which the pairs and the other findings change each other in a circle" {
+  versions: Versions = [
+    Version { home: :a, is_small: false, edits: [(0, :empty), (2, :rewritten_later)] },
+    Version { home: :b, is_small: false, edits: [(0, :removed)] },
+    Version { home: :a_k, is_small: true, edits: [(0, :rewritten)] },
+    Version { home: :b_j, is_small: false, edits: [] },
+  ]
+
+  check_report(Model.of_words(drives.words_of(versions), none, 1))
 }
 
 test "a drive on which a container was once missed" {

@@ -20,6 +20,7 @@ type Pairer {
   pair_of: List<Size?>,  // for each entry, the pair whose near folder has it
   pairs_below: Map<EntryId, List<Size>> = Map(),  // by each folder that's above their near ones
   relied_on: BitSet = BitSet.new(),  // all that has overlapped a pair's kept folder
+  blocked: BitSet = BitSet.new(),  // the folders that weren't kept for one because they led back
 }
 
 // Returns true if the files in `kept` might, by the pairs so far, have their copies in `folder`.
@@ -84,11 +85,12 @@ fn Pairer.neighbors(self, listings: Listings, is_wanted: fn(EntryId) -> Bool) ->
   Neighbors.among(listings, wanted)
 }
 
-// Pairs each outermost folder that's near with the first kept folder that will do. Those are either
-// all inside near folders, or all outside them.
-fn Pairer.pair_up(edit self, listings: Listings, keeps_inside: Bool) {
+// Pairs each outermost folder that's near with the first kept folder that will do. The first sweep
+// passes over a near folder's subfolder, so as not to block a better pair. The second tries those,
+// and any that led back, since `improve` may have changed that.
+fn Pairer.pair_up(edit self, listings: Listings, is_first: Bool) {
   tree = listings.tree
-  var neighbors = @neighbors(listings, id => @is_inside_near(id) == keeps_inside)
+  var neighbors = @neighbors(listings, id => is_first or @is_inside_near(id) or @blocked.has(id))
   var progress = List.filled(tree.entries.size, Progress.waiting), stack = List<EntryId>()
   for id in 0..tree.entries.size {
     if progress[id] is :waiting { stack.push(id) }
@@ -99,9 +101,10 @@ fn Pairer.pair_up(edit self, listings: Listings, keeps_inside: Bool) {
         none
       } else {
         neighbors.find(folder, (other, _) => {
-          @is_inside_near(other) == keeps_inside
-            and @yields_to(folder, other)
-            and not @leads_back(other, folder)
+          if (is_first and @is_inside_near(other)) or not @yields_to(folder, other) { return false }
+          is_blocked = @leads_back(other, folder)
+          if is_blocked { @blocked.add(other) }
+          not is_blocked
         })
       }
 
@@ -165,11 +168,9 @@ fn Pairer.improve(edit self, listings: Listings) {
 // Returns the pairs. No near folder is inside another, and no folder of a pair is extra.
 pub fn choose(listings: Listings, standings: [Standing]) -> List<Pair> {
   var pairer = Pairer { listings, standings, pair_of: List.filled(standings.size, none) }
-
-  // A near folder's subfolder is kept only as a last resort, so as not to block a better pair.
-  for keeps_inside in [false, true] {
+  for is_first in [true, false] {
     count = pairer.pairs.size
-    pairer.pair_up(listings, keeps_inside)
+    pairer.pair_up(listings, is_first)
     if pairer.pairs.size == count { break }
     pairer.improve(listings)
   }

@@ -80,3 +80,8 @@ test "a near folder's subfolder is kept if no other will do" {
   make("a/x,y,z a/s/p,q,r,own k/x,y,z k/s/p,q,r k/mine@1 o/p,q,r,own,more")
   expect paired() == "a>k o>a/s"
 }
+
+test "a folder is paired with one whose first kept folder was above it, but whose best isn't" {
+  make("b/j/p,q,r,t,u c/p=1 c/q,r,t,u,v,w,x,y,z b/r,t,u,v,w,x,y,z e/r,t,u,v,w,x,y,z e/e1,e2,e3@1")
+  expect paired() == "b/j>c c>e"
+}
