@@ -257,10 +257,15 @@ fn plan_folders(tree: Tree, contents: Contents, near_limit: Limit) -> Planner {
   if near_limit == 0 { return planner }
 
   listings = Listings.new(tree, contents, near_limit)
-  unpaired = List.filled_by(tree.entries.size, id => planner.standing(id))
+  var unpaired = List.filled_by(tree.entries.size, id => planner.standing(id))
   var pairs = List<Pair>(), tried = List<List<Standing>>()
   loop {
     standings = planner.standings(listings, pairs, unpaired)
+
+    // A folder that has counted as kept goes on doing so, or a tie could flip back and forth.
+    for id, edit standing in unpaired {
+      if standing is :free and standings[id] is :kept { standing = :kept }
+    }
 
     // Choosing again from the same standings could go on forever, so then pairs are only dropped.
     chosen = if tried.has(standings) {

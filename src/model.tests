@@ -551,6 +551,17 @@ test "a drive on which the pairs and the other findings change each other in a c
   check_report(Model.of_words(drives.words_of(versions), none, 1))
 }
 
+test "a drive on which a pair was once missed, as a tie flipped back and forth" {
+  versions: Versions = [
+    Version { home: :a, is_small: false, edits: [(0, :symlink)] },
+    Version { home: :c, is_small: false, edits: [(2, :empty), (1, :rewritten)] },
+    Version { home: :b_j, is_small: false, edits: [(0, :rewritten)] },
+    Version { home: :a_k, is_small: false, edits: [] },
+  ]
+
+  check_report(Model.of_words(drives.words_of(versions), none, 20))
+}
+
 test "a drive on which a container was once missed" {
   check_report(Model.build([
     :write(:a_t, :x, :one),
