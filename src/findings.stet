@@ -70,7 +70,7 @@ fn Planner.record_near(edit self, listings: Listings, pairs: [Pair]) {
 
   for id in @tree.folders_above(unmatched).list() + unmatched { @roles[id] = :undecided }
 
-  // A kept folder gets no mark of its own, which would sway the next choice of pairs.
+  // A kept folder needs no mark of its own, since it's pinned.
   keeps = Set.of(pairs.map(pair => pair.kept)).keys()
   for kept in keeps { @mark_kept(kept + 1, @tree.entries[kept].end) }
 
@@ -233,18 +233,18 @@ fn Planner.standings(
   pairs: [Pair],
   unpaired: [Standing],
 ) -> List<Standing> {
-  var below_kept = BitSet.new()
+  var below_kept = BitSet.new(), below_near = BitSet.new()
   for pair in pairs {
     _ = below_kept.add_range(pair.kept + 1, @tree.entries[pair.kept].end)
+    _ = below_near.add_range(pair.near + 1, @tree.entries[pair.near].end)
   }
 
   List.filled_by(unpaired.size, id => {
+    if not listings.can_be_paired(id) { return Standing.free }
+
     is_settled_anew = below_kept.has(id) and not @is_in_near_folder(id)
-    match @standing(id) {
-      _ if not listings.can_be_paired(id) => Standing.free
-      :extra => :extra
-      :free | :kept => if is_settled_anew { @standing(id) } else { unpaired[id] }
-    }
+    standing = if is_settled_anew or @roles[id] is :extra(_) { @standing(id) } else { unpaired[id] }
+    if below_near.has(id) and standing is not :extra { :below_near } else { standing }
   })
 }
 

@@ -494,7 +494,7 @@ test "a drive on which a pair of subfolders once blocked an outer pair, by way o
   check_report(Model.of_words(drives.words_of(versions), 3, 20))
 }
 
-test "a drive on which a contained folder was once called near, when the one above it no longer was" {
+test "a drive on which a contained folder was once called near, after the one above it" {
   versions: Versions = [
     Version { home: :c, is_small: false, edits: [(0, :rewritten_later)] },
     Version { home: :b, is_small: true, edits: [] },

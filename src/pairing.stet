@@ -8,8 +8,8 @@ import ./tree { EntryId }
 
 pub data Pair { near: EntryId, kept: EntryId }
 
-// What the findings of other kinds say of a folder, or of one above it.
-pub type Standing = free | kept | extra
+// What an earlier plan says of a folder, or of one above it.
+pub type Standing = free | kept | below_near | extra
 
 type Progress = waiting | started | done
 
@@ -86,11 +86,14 @@ fn Pairer.neighbors(self, listings: Listings, is_wanted: fn(EntryId) -> Bool) ->
 }
 
 // Pairs each outermost folder that's near with the first kept folder that will do. The first sweep
-// passes over a near folder's subfolder, so as not to block a better pair. The second tries those,
-// and any that led back, since `improve` may have changed that.
+// passes over a near folder's subfolder, so as not to block a better pair. The second tries those
+// that an earlier plan had too, and any that led back, since `improve` may have changed that.
 fn Pairer.pair_up(edit self, listings: Listings, is_first: Bool) {
   tree = listings.tree
-  var neighbors = @neighbors(listings, id => is_first or @is_inside_near(id) or @blocked.has(id))
+  var neighbors = @neighbors(listings, id => {
+    is_first or @standings[id] is :below_near or @blocked.has(id)
+  })
+
   var progress = List.filled(tree.entries.size, Progress.waiting), stack = List<EntryId>()
   for id in 0..tree.entries.size {
     if progress[id] is :waiting { stack.push(id) }

@@ -15,7 +15,7 @@ fn paired(paths: [Path] = ["d"], extra: Str? = none, kept: Str? = none) -> Text 
   pairs.map(pair => "{names[pair.near]}>{names[pair.kept]}").sorted().join(" ")
 }
 
-test "the kept one is named first, or else has the newest unmatched file, or else is as for copies" {
+test "the kept one is named first, or has the newest unmatched file, or else is as for copies" {
   make("a/p,q,r,s@9 a/v=1 b/p,q,r,s b/v=2")
   expect paired() == "b>a" and paired(kept: "b") == "a>b" and paired(["d/b", "d"]) == "a>b"
   make("b/v=2@1")
@@ -74,11 +74,6 @@ test "the outermost pair outranks one between its subfolders, whichever is scann
 test "a subfolder of a kept folder can be near a third" {
   make("a/x a/plan=1 a/s/p,q,r,t,u b/x b/plan=2@1 b/s/p,q,r,t,u c/p,q,r,t c/own@2")
   expect paired() == "a>b b/s>c"
-}
-
-test "a near folder's subfolder is kept if no other will do" {
-  make("a/x,y,z a/s/p,q,r,own k/x,y,z k/s/p,q,r k/mine@1 o/p,q,r,own,more")
-  expect paired() == "a>k o>a/s"
 }
 
 test "a folder is paired with one whose first kept folder was above it, but whose best isn't" {

@@ -385,6 +385,16 @@ test "identical folders stay a finding if a subfolder of one is near the folder 
   expect found() == ["6: a == k/c", "4: k ~ a/u, only a/u/v"]
 }
 
+test "a near folder's subfolder is kept if no other will do" {
+  make("a/x,y,z a/s/p,q,r,own a/s/t@1 k/x,y,z k/s/p,q,r,t k/mine@1 o/p,q,r,own,more")
+  expect found() == ["7: k ~ a, only a/s/own", "6: a/s ~ o, only o/more"]
+}
+
+test "a copy of the kept folder's subfolder is extra, and isn't near the near one's" {
+  make("a/x a/s/p,q,r,t a/s/v=1@1 k/x,own k/s/p,q,r,t k/s/v=2 o/p,q,r,t o/v=2")
+  expect found() == ["5: k ~ a, diff a/s/v", "5: k/s == o"]
+}
+
 test "a contained folder isn't near, though its container can be" {
   make("a/p,q,r,s,t,u a/v=1 b/p,q,r,s,t,u b/v=2@1 c/p,q,r,s c/w=1")
   expect found() == ["6: b ~ a, diff a/v", "5: a has c"]
