@@ -451,6 +451,30 @@ test "each older version has its own finding, sorted among the other folders" wi
   )
 }
 
+test "a near finding notes hard links after its lines, and counts links as files" with scenarios {
+  with_files([("k/a", "four"), ("k/b", "five"), ("k/e", ""), ("n/a", "four"), ("n/e", "")], () => {
+    on_host(() => {
+      file_details.make_hard_link("k/b", "n/b")
+      for link in ["k/link", "n/link", "k/one", "n/two"] {
+        file_details.make_symlink_below(io.Folder.open_to_edit("."), link, link.last_bytes(3))
+      }
+    })
+
+    expect run_command("k n") == CommandResult {
+      stdout: """
+        4 B wasted: nearly the same folders (4 of 5 files match)
+          keep   k
+          near   n
+          only   n/two
+          (hard links: a file's space is freed only with its last name)
+
+        Scanned 5 files in 2 folders: 4 B wasted in 1 finding.
+
+        """,
+    }
+  })
+}
+
 test "--near takes a whole number from 0 to 1000" with scenarios {
   with_files([("d/a", "alpha\n")], () => {
     result =
