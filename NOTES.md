@@ -8,6 +8,8 @@
   subfolder was renamed? We say no. That's listed as a pair of folders, and not file by file.
 - **Which files are "unmatched" when two kept folders tie?** We say those of each kept folder that
   the near one doesn't have. The alternative is to compare the two kept folders with each other.
+- **May an unreadable file with no copy now give a warning, and exit code 1?** We say yes, if its
+  folder would otherwise be near, since rule 3 can't be kept without opening it.
 
 ## Rules that must always hold
 1. Two files are called duplicates only after all their bytes were compared.
@@ -54,7 +56,7 @@
   even if it wastes 0 B, as when it has a name outside the scan.
 - A file's space is its size, or what it takes on the disk if that's less, as for a sparse file.
 - A file counts as changing if some program has it open for writing when it's about to be compared,
-  or if it's repeated or in a near folder, at its last check.
+  or if it's repeated or its folder would be near, at its last check.
 - The report is true as of each entry's last check, which comes after all the comparisons. That
   goes by the printed path, so all that's in a named folder that was moved or replaced has changed.
 - A folder that's named twice, is inside another that's named, or is bind-mounted is scanned once.
@@ -67,10 +69,13 @@
 - Given a choice of kept folders, it's one that isn't near or inside a near one, or else leaves the
   fewest unmatched files, or else is chosen as above.
 - Where those rules would go round in a circle, one folder of the circle isn't reported as near.
-- A folder that can be reported as identical or contained is extra, and is then neither near nor a
-  near finding's `keep`. The kept one of identical folders can be near, and so can a container.
+- A folder that's extra, or would be with `--near 0`, is neither near nor a near finding's `keep`,
+  unless it's below a pair's kept folder and is no longer extra. The kept one of identical folders
+  can be near, and so can a container.
+- A finding gives way to a near one if acting on both would lose a file.
 - Only the outermost near folder is reported. A subfolder that has some of its matches is never
-  extra. If it has unmatched files too, it can be the `keep` for a folder outside the pair.
+  extra. If it has unmatched files too, it can be the `keep` for a folder outside the pair. If an
+  identical folder is better to keep, their files are listed singly.
 - A near folder's unmatched files can be in other findings, as `keep` or as `extra`.
 - A folder that could never be extra is never near. To tell, the unmatched files of a folder that
   would be near are opened, and checked for writers, even if they have no copy.
