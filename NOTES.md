@@ -1,15 +1,10 @@
 # Notes
 
 ## Open questions
-- **Is a comparison by way of a third file "a full comparison with the kept folder's file"?** We say
-  yes, as for extras. Each copy is compared in full with the first of its group. Comparing every
-  pair as well would read the files again.
-- **Does a near finding outrank one between subfolders that hold none of its matches,** as when a
-  subfolder was renamed? We say no. That's listed as a pair of folders, and not file by file.
-- **Which files are "unmatched" when two kept folders tie?** We say those of each kept folder that
-  the near one doesn't have. The alternative is to compare the two kept folders with each other.
-- **May an unreadable file with no copy now give a warning, and exit code 1?** We say yes, if its
-  folder would otherwise be near, since rule 3 can't be kept without opening it.
+- **May `--min` show a finding that wastes less than SIZE, to keep the total true?** We say yes, just
+  when it has a hard link to a file that a shown finding's waste counts. That space isn't freed
+  without it, so leaving it out would break rules 2 and 9. The alternative is to leave it out, and
+  give a total that's less than the sum of the findings.
 
 ## Rules that must always hold
 1. Two files are called duplicates only after all their bytes were compared.
@@ -23,9 +18,14 @@
    may move the access time of a file, a folder or a link that it reads, as for any reader.
 8. A file is left off the `diff` and `only` lines only after a full comparison with the kept
    folder's file, or as another name for it.
-9. The total waste is exactly what the removal in rule 4 frees.
+9. The total waste is exactly what the removal in rule 4 frees. With `--min`, that's the removal for
+   the findings that are shown.
+10. Without `--min`, or with `--min 0`, the report is the full one.
+11. Every finding of the full report that wastes SIZE or more is shown, with the same paths and in
+    the same order.
 
 ## Other rules
+- Two files count as fully compared if each was compared in full with the first of their group.
 - Names don't matter when a folder's contents all exist in another. Identical folders do need the
   same names.
 - A container can be above the contained folder, if at least one of the copies lies directly in it.
@@ -61,11 +61,14 @@
   goes by the printed path, so all that's in a named folder that was moved or replaced has changed.
 - A folder that's named twice, is inside another that's named, or is bind-mounted is scanned once.
 - Paths are quoted for a shell. One with control characters, or that isn't UTF-8, is shown as $'…'.
+- `--min` changes no finding's waste, and what's in a finding that's left out isn't listed elsewhere.
+- SIZE may have leading zeros, but no sign, spaces or commas.
 
 ## Rules for near folders
 - Of two folders that are near each other, the kept one is in the folder named first, or else has
   the most recently modified unmatched file, or else is chosen as for identical copies. A symbolic
-  link has its own time.
+  link has its own time. Where two kept folders tie, the unmatched files of each are those that the
+  near folder doesn't have.
 - Given a choice of kept folders, it's one that isn't near or inside a near one, or else leaves the
   fewest unmatched files, or else is chosen as above.
 - Where those rules would go round in a circle, one folder of the circle isn't reported as near.
@@ -76,8 +79,11 @@
 - Only the outermost near folder is reported. A subfolder that has some of its matches is never
   extra. If it has unmatched files too, it can be the `keep` for a folder outside the pair. If an
   identical folder is better to keep, their files are listed singly.
+- A near finding doesn't outrank one between subfolders that hold none of its matches, as when a
+  subfolder was renamed. That's listed as a pair of folders.
 - A near folder's unmatched files can be in other findings, as `keep` or as `extra`.
 - A folder that could never be extra is never near. To tell, the unmatched files of a folder that
-  would be near are opened, and checked for writers, even if they have no copy.
+  would be near are opened, and checked for writers, even if they have no copy. One that's
+  unreadable gives a warning, and exit code 1.
 - An unreadable or changing entry in the kept folder matches nothing, and makes a `diff` line. So
   does a folder or a pipe at that path. What's below an unreadable folder makes `only` lines.
