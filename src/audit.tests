@@ -62,7 +62,7 @@ fn accepts(words: Str, said: [(Relation, Str)]) -> Bool {
   all_paths = List.filled_by(drive.entries.size, id => drive.path_below_top(id))
   found = said.map(((relation, paths)) => {
     ids: List<EntryId> = paths.words().map(path => all_paths.find(path) else panic("no such entry"))
-    Finding { relation, kept: ids[0], extras: ids[1..], waste: 0, has_hard_links: false }
+    Finding { relation, kept: ids[0], extras: ids[1..], waste: 0, turn: 0, has_hard_links: false }
   })
 
   passes(drive, Contents.of(drive, []), found)
@@ -129,7 +129,14 @@ fn accepts_near(words: Str, said: [Str]) -> Bool {
     }
 
     extras = near.matches.map(one => one.file)
-    Finding { relation: :near(near), kept: ids[0][0], extras, waste: 0, has_hard_links: false }
+    Finding {
+      relation: :near(near),
+      kept: ids[0][0],
+      extras,
+      waste: 0,
+      turn: 0,
+      has_hard_links: false,
+    }
   })
 
   passes(drive, Contents.of(drive, []), found)

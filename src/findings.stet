@@ -17,6 +17,7 @@ pub data Finding {
   kept: EntryId,
   extras: List<EntryId>,
   waste: Int,            // in bytes
+  turn: Size,            // its place in the order of removal that the wastes assume
   has_hard_links: Bool,  // some extra file has another name
 }
 
@@ -307,12 +308,15 @@ spec fn have_wastes_in_turn(tree: Tree, found: [Finding]) -> Bool {
   }
 }
 
+pub spec fn have_true_total(tree: Tree, found: [Finding]) -> Bool {
+  found.sum(finding => finding.waste) == ledger.freed_by_all(tree, removals_of(found))
+}
+
 // The wastes are right for some order of removal, and add up to what removing all extras frees.
 pub spec fn have_true_wastes(tree: Tree, found: [Finding]) -> Bool {
-  found.sum(finding => finding.waste) == ledger.freed_by_all(tree, removals_of(found))
-    and any order: List<Finding> {
-      is_permutation(found, order) and have_wastes_in_turn(tree, order)
-    }
+  have_true_total(tree, found) and any order: List<Finding> {
+    is_permutation(found, order) and have_wastes_in_turn(tree, order)
+  }
 }
 
 fn has_hard_links(tree: Tree, extras: [EntryId]) -> Bool {
@@ -332,6 +336,7 @@ fn with_wastes(tree: Tree, choices: [Choice]) -> List<Finding> {
       kept,
       extras,
       waste: wastes[turn],
+      turn,
       has_hard_links: has_hard_links(tree, extras),
     }
   })

@@ -124,3 +124,24 @@ pub fn wastes(tree: Tree, removals: [Removal]) -> List<Int> {
 
   freed
 }
+
+// Returns whether each removal is needed for the wanted ones to free all their waste. One needs the
+// earlier removals that have other names for the files that it frees, and those may need more.
+pub fn needed_turns(tree: Tree, removals: [Removal], wanted: [Size]) -> List<Bool> {
+  turns = first_turns(tree, removals)
+  var needs = List.filled(removals.size, List<Size>())
+  for file in tree.files {
+    if file.names.size > 1 and file.space > 0 and last_turn(file, turns) is some(last) {
+      needs[last].extend(file.names.filter_map(name => turns[name]))
+    }
+  }
+
+  var is_needed = List.filled(removals.size, false)
+  for turn in wanted { is_needed[turn] = true }
+  for turn in reverse 0..removals.size {
+    if not is_needed[turn] { continue }
+    for earlier in needs[turn] { is_needed[earlier] = true }
+  }
+
+  is_needed
+}

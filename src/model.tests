@@ -4,9 +4,11 @@ import file_details
 import io
 import system { FakeDisk }
 import ./drives { Version, Versions }
-import ./findings { Relation }
+import ./findings { Finding, Relation }
 import ./likeness { Limit }
+import ./selection
 import ./survey
+import ./tree { Tree }
 
 with Fs, Disk, FileInfo, FileControl = FakeDisk.new()
 
@@ -205,6 +207,10 @@ data Said {
 
 fn report(model: Model) -> List<Said> {
   (tree, found) = survey.survey(["d"], model.near_limit)
+  said_by(model, tree, found)
+}
+
+fn said_by(model: Model, tree: Tree, found: [Finding]) -> List<Said> {
   found.map(finding => {
     said = Said {
       relation: finding.relation,
@@ -410,8 +416,31 @@ fn closeness(model: Model, folder: Str, kept: Str) -> (Int, Int) {
   (model.unmatched(folder, kept).size, -model.newest_unmatched(kept, folder))
 }
 
+fn Model.frees_total(self, all: [Said]) -> Bool {
+  rest = @apart_from(all.flat_map(said => said.extras))
+  all.sum(said => said.waste) == @space() - rest.space()
+}
+
+// Tries `--min` at each finding's waste, and just above it.
+fn check_minimums(model: Model, tree: Tree, found: [Finding]) {
+  all = said_by(model, tree, found)
+  for min_waste in Set.of(all.flat_map(said => [said.waste, said.waste + 1])) {
+    shown = said_by(model, tree, selection.to_show(tree, found, min_waste))
+    expect shown == all.filter(said => said.waste >= min_waste or shown.has(said))
+    expect model.frees_total(shown)
+
+    // A smaller finding is shown only if the total would be false without it.
+    for small in shown.filter(said => said.waste < min_waste) {
+      expect not model.frees_total(shown.filter(said => said != small))
+    }
+  }
+}
+
 fn check_report(model: Model) {
-  all = report(model)
+  (tree, found) = survey.survey(["d"], model.near_limit)
+  check_minimums(model, tree, found)
+
+  all = said_by(model, tree, found)
   for said in all { check_is_true(model, said) }
   check_extras_are_separate(model, all)
   check_wastes(model, all)
