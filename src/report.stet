@@ -75,18 +75,20 @@ fn finding_text(tree: Tree, finding: Finding) -> Text {
   text + "\n"
 }
 
-fn summary(tree: Tree, findings: [Finding]) -> Text {
+fn summary(tree: Tree, findings: [Finding], left_out: Size) -> Text {
   folders = tree.entries.count(entry => entry.kind is :folder(_))
   scanned = "Scanned {tree.files.size.with_noun("file")} in {folders.with_noun("folder")}"
+  if findings.is_empty() and left_out > 0 { return "{scanned}: no findings that large.\n" }
   if findings.is_empty() { return "{scanned}: no duplicates.\n" }
 
   waste = findings.sum(finding => finding.waste)
   "{scanned}: {size_text(waste)} wasted in {findings.size.with_noun("finding")}.\n"
 }
 
-pub fn write(tree: Tree, findings: [Finding], add: fn([u8]) fails io.Error) {
+pub fn write(tree: Tree, findings: [Finding], left_out: Size, add: fn([u8]) fails io.Error) {
   for finding in findings { add(finding_text(tree, finding)) }
-  add(summary(tree, findings))
+  add(summary(tree, findings, left_out))
+  if left_out > 0 { add("Left out {left_out.with_noun("smaller finding")}.\n") }
 }
 
 test quoted {

@@ -33,6 +33,7 @@ for n in range(COUNT):
 expect_summary(
     "renamed", "Scanned 10,000 files in 10,001 folders: 39.1 KiB wasted in 9,999 findings."
 )
+expect_summary("renamed", "Left out 9,999 smaller findings.", "--min", "5")
 
 # The same again, but they're all one file, which has one real copy.
 write("links/file", "same")
