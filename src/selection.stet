@@ -31,7 +31,12 @@ pub fn to_show(tree: Tree, take found: List<Finding>, min_waste: Int) -> List<Fi
   }
 
   is_needed = ledger.needed_turns(tree, removals, large)
-  shown = found.filter(finding => is_needed[finding.turn])
+  var shown = List<Finding>()
+  for at, finding in found {
+    invariant identical(large_ones(shown, min_waste), large_ones(found[..at], min_waste))
+
+    if finding.waste >= min_waste or is_needed[finding.turn] { shown.push(finding) }
+  }
 
   freed = ledger.wastes(tree, shown.map(finding => finding.extras)).sum()
   if shown.sum(finding => finding.waste) != freed { panic("the total waste isn't true") }
