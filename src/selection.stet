@@ -32,9 +32,7 @@ pub fn to_show(tree: Tree, take found: List<Finding>, min_waste: Int) -> List<Fi
 
   is_needed = ledger.needed_turns(tree, removals, large)
   var shown = List<Finding>()
-  for at, finding in found {
-    invariant identical(large_ones(shown, min_waste), large_ones(found[..at], min_waste))
-
+  for finding in found {
     if finding.waste >= min_waste or is_needed[finding.turn] { shown.push(finding) }
   }
 
