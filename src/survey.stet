@@ -20,6 +20,8 @@ fn audited_findings(tree: Tree, groups: [List<FileId>], near_limit: Limit) -> Li
   found = findings.find(tree, contents, near_limit)
   if not audit.passes(tree, contents, found) { panic("the findings aren't safe to act on") }
 
+  // The lemma requires this, which otherwise takes a long search.
+  prove every extra in audit.extras_of(found) { extra < tree.entries.size }
   proof promises.follow_from_audit(tree, groups, contents, found, audit.extras_of(found))
   found
 }
