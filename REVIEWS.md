@@ -82,3 +82,62 @@ These are known gaps, or could be what you want.
    the program reads.
 7. **README.md's 20 seconds for a million files didn't hold here.** It took 69 seconds on tmpfs.
 8. **Only the last `--min` is checked,** so `--min x --min 1` exits with 0.
+
+## 2027-01-07, at 9db7688 (a second look at the same code)
+One more bug was found. It loses no contents. The bugs and points above weren't tried again.
+
+### What was tried
+- 170,000 random drives against a separate checker, this time with several named folders in any
+  order and inside each other, `--near` 1, 2 and 20, pipes, files open for writing, and hard links
+  outside the scan. None gave a lost file, a wrong total, a duplicate left over or a crash. The
+  checker also asked which folder is kept, which found bug 3, and which folders were missed. About
+  20 drives had a folder listed file by file, and those that were traced are allowed by NOTES.md.
+- 51,000 real files, checked by their hashes. Six runs at once gave the same report.
+- 2,500 runs while files and folders were being renamed, linked and removed. None crashed.
+- 12,000 named folders, named folders with odd names or `..` after a link, two file systems, a mount
+  inside a named folder, folders with modes 000, 100 and 400, and files on which a lease is held.
+- The earliest and latest file times, a file of 2^63 - 1 bytes, and closed or full output streams.
+- 16 shapes of drive that might take quadratic time, with up to 160,000 folders, and up to 500
+  snapshots of a changing tree, as copies and as hard links. The slowest took 69 seconds.
+- Not tried: bind mounts, network disks and another user's files.
+
+### Bug 3: the folder that's named first, and is newer, is called near an old backup
+    mkdir -p work old/backup
+    for i in $(seq 100); do seq $i 3000 | tee work/$i old/$i > old/backup/$i; done
+    echo notes | tee work/notes > old/backup/notes
+    echo draft > old/backup/plan
+    sleep 1
+    echo final > work/plan
+    dupfolders work old
+
+**Right answer:** `keep work` and `near old/backup`, as `dupfolders work old/backup` gives. Each is
+near the other, and README.md says that "the kept one is in the folder that you named first, or else
+has the most recently modified unmatched file". Both of those are work. Since work is also near old,
+the rule for circles in NOTES.md might allow `keep old` and `near work`, but not this pair reversed.
+
+**What it did:** it said `keep old/backup`, `near work` and `diff work/plan`, and exited with 0.
+Acting on that moves all the current work into a backup's backup, and removes the working folder.
+`dupfolders .` does the same, against the rule for times. It arose on 30 of the random drives by the
+order of naming, and by times on 8 of the 60,000 that were checked for that.
+
+### For the owner to decide
+9. **Removing an extra can break a Git repository.** After a commit and `git reset --hard`, it said
+   `keep g/.git` and `extra g/.git/refs/heads`, because ORIG_HEAD has the same bytes as the branch.
+   With that removed, Git said that the branch had no commits. README.md does say that names aren't
+   contents, but also that "you can remove any or all" of the extras. Should it warn of such
+   folders?
+10. **A whole copy of a near folder's subfolder can be listed file by file,** as NOTES.md allows.
+    With old/job near job, and docs a copy of old/job/docs, in which 10 of 30 files differ from
+    job's, it gave 30 findings of single files. `--min 100K` left them all out, though they waste
+    over 500 KiB. With `--near 0`, the two are reported as identical folders.
+11. **A sparse copy can hide a large waste.** Of two identical 200 MiB images, a.img took 200 MiB
+    and b.img 4 KiB. It kept a.img, by its name, and so reported 4.0 KiB, and `--min 1M` said "no
+    findings that large". Should the copy that takes the least space be kept?
+12. **Many copies of one small file are slow.** 200,000 copies took 104 seconds on four cores, but
+    28 when held to one core. As many files in pairs took 22.
+13. **Each named folder uses up an open file.** With a hard limit of 1,024, naming 1,020 folders
+    exits with 2, and naming 1,015 gives warnings and "no duplicates", where there are 507 pairs.
+14. **A mount that's named is still warned of,** if it's inside another named folder. It's scanned,
+    but the warning calls it "another file system, which is scanned only if you name it".
+15. **A program that holds a write lease and doesn't answer stalls the run,** for 45 seconds on one
+    file, with nothing printed meanwhile.
