@@ -620,3 +620,54 @@ test "the same, with the kept folder in a wrapper" {
     :link_file(0, :a_t, :y),
   ]))
 }
+
+// Gives a new name to each folder that has this one.
+fn Model.rename_folders(edit self, name: Str, new_name: Str) {
+  for folder in @folders().sorted().reversed() {
+    above = folder.strip_suffix("/{name}") else continue
+    io.rename(disk_path(folder), disk_path("{above}/{new_name}"), durable: false)
+  }
+
+  for edit item in @items {
+    item.path =
+      item.path.split('/').map(part => Text(if part == name { new_name } else { part })).join("/")
+  }
+}
+
+// Returns the findings' paths as they'd be with .git for .gits, in no useful order.
+fn paths_in(all: [Said]) -> List<Text> {
+  all.map(said => "{said.kept} {said.near else ""} {said.extras}".replace(".gits", ".git")).sorted()
+}
+
+// Calling some folders .git takes just what's inside them off the report.
+fn check_git_is_spared(take model: Model, name: Str) {
+  model.rename_folders(name, ".gits")
+  ordinary = report(model)
+  model.rename_folders(".gits", ".git")
+  (tree, found) = survey.survey(["d"], model.near_limit)
+  all = said_by(model, tree, found)
+  expect paths_in(all) == paths_in(ordinary.filter_map(said => {
+    if said.near is some(near) {
+      return if near.contains("/.gits/") { none } else { said }
+    }
+
+    extras = said.extras.filter(extra => not extra.contains("/.gits/"))
+    if extras.is_empty() { none } else { Said { ..said, extras } }
+  }))
+
+  for said in all { check_is_true(model, said) }
+  check_wastes(model, all)
+  check_minimums(model, tree, found)
+  extras = all.flat_map(said => said.extras)
+  for extra in extras {
+    expect model.apart_from(extras).has_copies("d", model.at(extra))
+  }
+}
+
+test "what's inside a .git folder is spared, and no other choice changes" (steps: Steps) {
+  check_git_is_spared(Model.build(steps), each("a", "b", "s"))
+}
+
+test "the same for .git folders among versions of one project" (versions: Versions) {
+  check_git_is_spared(Model.of_words(drives.words_of(versions), none, 20), each("a", "j", "s"))
+}
