@@ -1,6 +1,9 @@
 # Notes
 
 ## Open questions
+- **May a `.git` folder, or a folder above one, be near?** We say yes, as it isn't inside one. Its
+  matching files then include those in `.git`, so acting on the finding gives up that repository,
+  even if its `diff` and `only` files stay. The alternative is that no such folder is ever near.
 - **May `--min` show a finding that wastes less than SIZE, to keep the total true?** We say yes, just
   when it has a hard link to a file that a shown finding's waste counts. That space isn't freed
   without it, so leaving it out would break rules 2 and 9. The alternative is to leave it out, and
@@ -23,6 +26,7 @@
 10. Without `--min`, or with `--min 0`, the report is the full one.
 11. Every finding of the full report that wastes SIZE or more is shown, with the same paths and in
     the same order.
+12. Nothing inside a folder named exactly `.git` is extra or near by itself.
 
 ## Other rules
 - Two files count as fully compared if each was compared in full with the first of their group.
@@ -60,6 +64,10 @@
 - The report is true as of each entry's last check, which comes after all the comparisons. That
   goes by the printed path, so all that's in a named folder that was moved or replaced has changed.
 - A folder that's named twice, is inside another that's named, or is bind-mounted is scanned once.
+- The findings are chosen as if `.git` were an ordinary name, and then what's inside one is taken
+  off them. So the kept side of a finding that's gone still counts as kept, and isn't extra in turn.
+- A named folder is inside `.git` if its real path says so, or the path as given does after its last
+  `..`. A file named `.git` is ordinary.
 - Paths are quoted for a shell. One with control characters, or that isn't UTF-8, is shown as $'…'.
 - `--min` changes no finding's waste, and what's in a finding that's left out isn't listed elsewhere.
 - SIZE may have leading zeros, but no sign, spaces or commas.

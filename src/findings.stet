@@ -287,6 +287,16 @@ fn plan_folders(tree: Tree, contents: Contents, near_limit: Limit) -> Planner {
   }
 }
 
+// Returns what's left of the choice, given that nothing inside a .git folder goes by itself.
+fn Choice.sparing_git(self, tree: Tree) -> Choice? {
+  if @relation is :near(near) {
+    return if tree.entries[near.folder].git_place is :inside { none } else { self }
+  }
+
+  extras = @extras.filter(id => tree.entries[id].git_place is not :inside)
+  if extras.is_empty() { none } else { Choice { ..self, extras } }
+}
+
 // Returns the choices of folders and then of files, in the order in which they were made.
 fn choose(tree: Tree, contents: Contents, near_limit: Limit) -> List<Choice> {
   var planner = plan_folders(tree, contents, near_limit)
@@ -296,7 +306,8 @@ fn choose(tree: Tree, contents: Contents, near_limit: Limit) -> List<Choice> {
     }
   }
 
-  take planner.choices
+  // This comes last, so that a copy in a .git folder is never kept just because it has to stay.
+  planner.choices.filter_map(choice => choice.sparing_git(tree))
 }
 
 spec fn removals_of(found: [Finding]) -> [ledger.Removal] { found.map(finding => finding.extras) }

@@ -3,6 +3,7 @@
 import file_details
 import io
 import unix { Metadata }
+import ./git
 import ./tree { EntryId, FileId, Kind, Problem, Stamp, Tree }
 
 // A folder that the user named, and the one that its path led to at the scan.
@@ -211,7 +212,8 @@ pub fn scan(paths: [Path]) -> Drive {
     stamp = Stamp.of(file_details.metadata_of(top))
     if scanner.has_seen(stamp) { continue }
 
-    id = scanner.tree.add(none, path.display(), :folder(stamp), rank)
+    git_place = git.Place.of_named(path.display(), io.real_path(path))
+    id = scanner.tree.add(none, path.display(), :folder(stamp), rank, git_place)
     scanner.walk(top, id, stamp)
     tops[id] = Top { path, folder: top }
   }

@@ -2,6 +2,7 @@
 import bitset { BitSet }
 import system { FileTime, FsError }
 import unix { Metadata }
+import ./git
 
 const block_bytes = 512  // the unit of `Metadata.blocks`
 
@@ -48,6 +49,7 @@ pub data Entry {
   end: EntryId,  // the first entry that's neither this one nor below it
   kind: Kind,
   problem: Problem?,
+  git_place: git.Place,
 }
 
 // One file on the disk, however many names it has.
@@ -101,12 +103,13 @@ pub fn Tree.add(
   take name: Text,
   take kind: Kind,
   rank: Size = 0,
+  top_place: git.Place = :outside,
 ) -> EntryId {
   id = @entries.size
-  (top, depth) = if parent is some(above) {
-    (@entries[above].top, @entries[above].depth + 1)
+  (top, depth, git_place) = if parent is some(above) {
+    (@entries[above].top, @entries[above].depth + 1, @entries[above].git_place.below(name))
   } else {
-    (id, 0)
+    (id, 0, top_place)
   }
 
   var problem: Problem? = none
@@ -115,7 +118,7 @@ pub fn Tree.add(
     @files[file].names.push(id)
   }
 
-  @entries.push(Entry { name, parent, top, rank, depth, end: id + 1, kind, problem })
+  @entries.push(Entry { name, parent, top, rank, depth, end: id + 1, kind, problem, git_place })
   id
 }
 
