@@ -2,6 +2,7 @@
 import file_details
 import io
 import sim
+import system { FileTime }
 import server/scenarios { CommandResult, main_host, run_command, start_command }
 
 fn with_files(files: [(Str, [u8])], scene: fn()) {
@@ -749,5 +750,41 @@ test "what's named by way of a link called .git is inside a .git folder" with sc
 test "a path that leads out of a .git folder again is ordinary" with scenarios {
   with_files([("g/.git/HEAD", "main"), ("g/s/x", "1"), ("g/s/y", "1")], () => {
     expect run_command("g/.git/../s").stdout.contains("  extra  g/.git/../s/y\n")
+  })
+}
+
+// work and old/backup are each near the other, and work is also near old.
+fn work_and_backup() -> List<(Text, Text)> {
+  numbered: List<Text> = ["work", "old", "old/backup"]
+  numbered.flat_map(folder => {
+    List.filled_by(8, n => ("{folder}/f{n + 1}", "{n + 1}".repeat(n + 1) + "\n"))
+  })
+    + lines_in("work", [("notes", "some notes"), ("plan", "the final plan")])
+    + lines_in("old/backup", [("notes", "some notes"), ("plan", "the draft plan")])
+}
+
+test "work that's named first or is newer is kept, though it's near its backup's parent"
+    with scenarios {
+  with_files(work_and_backup().map(((path, text)) => (path[..], text.bytes[..])), () => {
+    (command, above, folders, newer): (Str, Str, Int, Path) =
+      each(("work old", "", 3, "old/backup/plan"), (".", "./", 4, "work/plan"))
+    later = FileTime.from_seconds(4_000_000_000)
+    on_host(() => file_details.set_times(newer, later, later))
+
+    var stdout = """
+      55 B wasted: nearly the same folders (9 of 10 files match)
+        keep   {above}work
+        near   {above}old/backup
+        diff   {above}old/backup/plan
+
+
+      """
+    for n in reverse 1..=8 {
+      stdout.add("{n + 1} B wasted: identical files\n")
+      stdout.add("  keep   {above}work/f{n}\n  extra  {above}old/f{n}\n\n")
+    }
+
+    stdout.add("Scanned 28 files in {folders} folders: 99 B wasted in 9 findings.\n")
+    expect run_command(command) == CommandResult { stdout }
   })
 }
