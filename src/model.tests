@@ -258,6 +258,13 @@ fn Model.is_near(self, folder: Str, kept: Str) -> Bool {
     and matches.any(item => item.has_bytes() and @match_for(item, folder, kept)?.file != item.file)
 }
 
+// Returns true if each folder is near the other, and the first has the newer unmatched file.
+fn Model.supersedes(self, folder: Str, other: Str) -> Bool {
+  @is_near(folder, other)
+    and @is_near(other, folder)
+    and @newest_unmatched(folder, other) > @newest_unmatched(other, folder)
+}
+
 fn Model.without_extra_folders(self, all: [Said]) -> Model {
   @apart_from(all.filter(said => said.relation != :same_file).flat_map(said => said.extras))
 }
@@ -272,7 +279,7 @@ fn check_extras_are_separate(model: Model, all: [Said]) {
 
 fn check_is_true(model: Model, said: Said) {
   if said.near is some(near) {
-    expect model.is_near(near, said.kept)
+    expect model.is_near(near, said.kept) and not model.supersedes(near, said.kept)
     expect said.lines
       == model.unmatched(near, said.kept).map(item => item.path).sorted().map(path => {
         is_there = not model.at("{said.kept}{path.trim_prefix(near)}").is_empty()
@@ -394,6 +401,13 @@ fn check_near_choices(model: Model, all: [Said], plain: [Said]) {
       folders.filter(kept => model.is_near(folder, kept) and not leads_back(all, kept, folder))
     said = all.first_where(said => said.near == folder) else {
       if is_in_any(folder, nears) { continue }
+
+      // A newer version doesn't go in its place, unless it's superseded in turn.
+      for other in all {
+        if other.near is some(near) and model.supersedes(near, folder) and leads_back(all, near, folder) {
+          expect model.is_near(other.kept, near)
+        }
+      }
 
       // Any folder that this one is near was less fit to keep, and has gone to some other.
       for kept in choices {

@@ -80,3 +80,26 @@ test "a folder is paired with one whose first kept folder was above it, but whos
   make("b/j/p,q,r,t,u c/p=1 c/q,r,t,u,v,w,x,y,z b/r,t,u,v,w,x,y,z e/r,t,u,v,w,x,y,z e/e1,e2,e3@1")
   expect paired() == "b/j>c c>e"
 }
+
+type Shuffle = List<u8> where it.size <= 6
+
+// Each folder is near the next, and the last is near the first or is above it. Only the first two
+// are near each other.
+test "in a circle, the better of two that are near each other is spared" (
+  is_nested: Bool,
+  is_by_time: Bool,
+  shuffle: Shuffle,
+) {
+  var names: List<Text> = ["a", "b", "c"]
+  for at, choice in shuffle { names.swap(at % 3, Int(choice) % 3) }
+  (better, third) = (names[0], names[1])
+  worse = if is_nested { "{third}/{names[2]}" } else { names[2] }
+  for folder in [worse, better, third] { make("{folder}/e,f,g,h,i,j,k,l,m,n,o,p") }
+  make("{worse}/t,u,v {worse}/w1,w2@1 {better}/u,v {third}/t,t1,t2,t3")
+  make("{better}/own@{if is_by_time { 2 } else { 0 }}")
+
+  paths: List<Path> = if is_by_time { ["d"] } else { ["d/{better}", "d"] }
+  var expected: List<Text> = ["{worse}>{better}"]
+  if not is_nested { expected.push("{third}>{worse}") }
+  expect paired(paths) == expected.sorted().join(" ")
+}
