@@ -79,7 +79,11 @@
   near folder doesn't have.
 - Given a choice of kept folders, it's one that isn't near or inside a near one, or else leaves the
   fewest unmatched files, or else is chosen as above.
-- Where those rules would go round in a circle, one folder of the circle isn't reported as near.
+- The better of two folders that are near each other is never reported as near the other, even if
+  its kept folder then has to be one that's near.
+- Where those rules would go round in a circle, one folder of the circle isn't reported as near. If
+  two in it are near each other, it's the better of them, or if there are several such pairs, the
+  better of one. But a pair of outer folders still outranks one between their subfolders.
 - A folder that's extra, or would be with `--near 0`, is neither near nor a near finding's `keep`,
   unless it's below a pair's kept folder and is no longer extra. The kept one of identical folders
   can be near, and so can a container.

@@ -766,8 +766,9 @@ fn work_and_backup() -> List<(Text, Text)> {
 test "work that's named first or is newer is kept, though it's near its backup's parent"
     with scenarios {
   with_files(work_and_backup().map(((path, text)) => (path[..], text.bytes[..])), () => {
+    // The simulated machine has a folder of its own, which `.` counts.
     (command, above, folders, newer): (Str, Str, Int, Path) =
-      each(("work old", "", 3, "old/backup/plan"), (".", "./", 4, "work/plan"))
+      each(("work old", "", 3, "old/backup/plan"), (".", "./", 5, "work/plan"))
     later = FileTime.from_seconds(4_000_000_000)
     on_host(() => file_details.set_times(newer, later, later))
 

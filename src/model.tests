@@ -404,7 +404,9 @@ fn check_near_choices(model: Model, all: [Said], plain: [Said]) {
 
       // A newer version doesn't go in its place, unless it's superseded in turn.
       for other in all {
-        if other.near is some(near) and model.supersedes(near, folder) and leads_back(all, near, folder) {
+        if other.near is some(near)
+            and model.supersedes(near, folder)
+            and leads_back(all, near, folder) {
           expect model.is_near(other.kept, near)
         }
       }

@@ -21,23 +21,35 @@ type Pairer {
   pairs_below: Map<EntryId, List<Size>> = Map(),  // by each folder that's above their near ones
   relied_on: BitSet = BitSet.new(),  // all that has overlapped a pair's kept folder
   blocked: BitSet = BitSet.new(),  // the folders that weren't kept for one because they led back
+  stuck: BitSet = BitSet.new(),  // the folders that they weren't kept for
 }
 
-// Returns true if the files in `kept` might, by the pairs so far, have their copies in `folder`.
-fn Pairer.leads_back(self, kept: EntryId, folder: EntryId) -> Bool {
-  if not @relied_on.has(folder) { return false }
+// Returns true if the pair would close a circle with the pairs so far. From a pair whose kept
+// folder is in another's near one, it goes on to that only if `may_follow` says so.
+fn Pairer.closes_circle(self, first: Pair, may_follow: fn(Pair, Pair) -> Bool) -> Bool {
+  if not @relied_on.has(first.near) { return false }
 
-  var waiting: List<EntryId> = [kept], opened = Set<EntryId>()
+  var waiting: List<Pair> = [first], opened = Set<EntryId>()
   while waiting.pop() is some(at) {
-    if @listings.tree.overlap(at, folder) { return true }
-    if @pair_of[at] is some(pair) {
-      waiting.push(@pairs[pair].kept)
-    } else if @pairs_below.get(at) is some(below) and opened.add(at) {
-      for pair in below { waiting.push(@pairs[pair].kept) }
+    if @listings.tree.overlap(at.kept, first.near) { return true }
+    if @pair_of[at.kept] is some(pair) {
+      if may_follow(at, @pairs[pair]) { waiting.push(@pairs[pair]) }
+    } else if @pairs_below.get(at.kept) is some(below) and opened.add(at.kept) {
+      for pair in below { waiting.push(@pairs[pair]) }
     }
   }
 
   false
+}
+
+// Returns true if the files in `kept` might, by the pairs so far, have their copies in `folder`.
+fn Pairer.leads_back(self, kept: EntryId, folder: EntryId) -> Bool {
+  @closes_circle(Pair { near: folder, kept }, (_, _) => true)
+}
+
+// Returns true if the folder is near, or is inside or above one that is.
+fn Pairer.is_paired(self, folder: EntryId) -> Bool {
+  @pair_of[folder] is not none or @pairs_below.has(folder)
 }
 
 fn Pairer.rely_on(edit self, kept: EntryId) {
@@ -67,9 +79,13 @@ fn Pairer.preference(
   }
 }
 
+fn Pairer.is_mutual(self, pair: Pair) -> Bool {
+  @listings.unmatched_if_near(pair.kept, pair.near) is not none
+}
+
 // Given that `folder` is near `kept`, returns false if that's mutual and it's the better to keep.
 fn Pairer.yields_to(self, folder: EntryId, kept: EntryId) -> Bool {
-  @listings.unmatched_if_near(kept, folder) is none
+  not @is_mutual(Pair { near: folder, kept })
     or @preference(kept, folder) < @preference(folder, kept)
 }
 
@@ -99,15 +115,15 @@ fn Pairer.pair_up(edit self, listings: Listings, is_first: Bool) {
     if progress[id] is :waiting { stack.push(id) }
     while stack.last() is some(folder) {
       progress[folder] = :started
-      is_paired = @pair_of[folder] is not none or @pairs_below.has(folder)
-      found = if is_paired or @standings[folder] is :extra {
+      found = if @is_paired(folder) or @standings[folder] is :extra {
         none
       } else {
         neighbors.find(folder, (other, _) => {
           if (is_first and @is_inside_near(other)) or not @yields_to(folder, other) { return false }
-          is_blocked = @leads_back(other, folder)
-          if is_blocked { @blocked.add(other) }
-          not is_blocked
+          if not @leads_back(other, folder) { return true }
+          @blocked.add(other)
+          @stuck.add(folder)
+          false
         })
       }
 
@@ -148,7 +164,7 @@ fn Pairer.best_kept(self, edit neighbors: Neighbors, index: Size) -> EntryId? {
 
     for id in ids {
       if @pairs[index].kept == id { return id }
-      if (@pair_of[id] is none or @yields_to(near, id)) and not @leads_back(id, near) { return id }
+      if @yields_to(near, id) and not @leads_back(id, near) { return id }
     }
   }
 
@@ -168,15 +184,71 @@ fn Pairer.improve(edit self, listings: Listings) {
   }
 }
 
-// Returns the pairs. No near folder is inside another, and no folder of a pair is extra.
-pub fn choose(listings: Listings, standings: [Standing]) -> List<Pair> {
-  var pairer = Pairer { listings, standings, pair_of: List.filled(standings.size, none) }
-  for is_first in [true, false] {
-    count = pairer.pairs.size
-    pairer.pair_up(listings, is_first)
-    if pairer.pairs.size == count { break }
-    pairer.improve(listings)
+// Returns the pairs that would have to give way for this one, or no pairs if that wouldn't open its
+// circle. One gives way if its near folder is the better of two in the circle that are near each
+// other, and its kept folder is no such better.
+fn Pairer.in_way_of(self, wanted: Pair, given_up: Set<Pair>) -> List<Pair> {
+  var in_way = List<Pair>()
+  stays_closed = @closes_circle(wanted, (last, next) => {
+    gives_way = last.kept == next.near
+      and not given_up.has(next)
+      and @is_mutual(last)
+      and not @is_mutual(next)
+      and @leads_back(next.kept, wanted.near)
+    if gives_way { in_way.push(next) }
+    not gives_way
+  })
+
+  if stays_closed { [] } else { in_way }
+}
+
+// A sweep opens a circle wherever it happens to end, and so may spare the wrong folder. Returns the
+// pairs that should be added, and those that should give way to them.
+fn Pairer.exchanges(self, listings: Listings, given_up: Set<Pair>) -> (List<Pair>, Set<Pair>) {
+  var wanted = List<Pair>(), unwanted = Set<Pair>()
+  var neighbors = @neighbors(listings, id => @blocked.has(id))
+  for near in @stuck.list() {
+    if @is_paired(near) { continue }
+    _ = neighbors.find(near, (kept, _) => {
+      in_way = @in_way_of(Pair { near, kept }, given_up)
+      if in_way.is_empty() or not @yields_to(near, kept) { return false }
+      wanted.push(Pair { near, kept })
+      unwanted.extend(in_way)
+      true
+    })
   }
 
-  take pairer.pairs
+  (wanted, unwanted)
+}
+
+// Starts from those of these pairs that fit together, and adds all that it can.
+fn Pairer.complete(edit self, listings: Listings, start: [Pair]) {
+  for pair in start {
+    if not @is_paired(pair.near) and not @leads_back(pair.kept, pair.near) {
+      @add(pair.near, pair.kept)
+    }
+  }
+
+  var improved = 0
+  for is_first in [true, false] {
+    @pair_up(listings, is_first)
+    if @pairs.size == improved { break }
+    @improve(listings)
+    improved = @pairs.size
+  }
+}
+
+// Returns the pairs. No near folder is inside another, and no folder of a pair is extra.
+pub fn choose(listings: Listings, standings: [Standing]) -> List<Pair> {
+  // A pair gives way only once, so this ends.
+  var start = List<Pair>(), given_up = Set<Pair>()
+  loop {
+    var pairer = Pairer { listings, standings, pair_of: List.filled(standings.size, none) }
+    pairer.complete(listings, start)
+    (wanted, unwanted) = pairer.exchanges(listings, given_up)
+    if wanted.is_empty() { return take pairer.pairs }
+
+    start = pairer.pairs.filter(pair => not unwanted.has(pair)) + wanted
+    given_up.add_all(unwanted)
+  }
 }

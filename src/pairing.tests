@@ -44,7 +44,7 @@ test "all the versions are near the newest, in whatever order they come" (times:
 test "one version is kept even if each is newer than the one before, in a circle" {
   for name in ["a", "b", "c"] { make("{name}/p,q,r,s") }
   make("a/x@3 a/y@0 b/y@3 b/z@0 c/z@3 c/x@0")
-  expect paired() == "b>a c>a"
+  expect paired() == "b>a c>b"  // c is newer than a, so it isn't called near that.
 }
 
 test "a kept folder is near itself only if there's no other" {

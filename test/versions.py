@@ -60,3 +60,14 @@ for n, names in enumerate(picks):
     for name in names:
         write(f"packs/{n}/{name}", f"file {name}", name)
 assert len(near_pairs("packs")) == len(picks) - 1
+
+# Each job's work is near its backup and the backup's parent, which makes a circle.
+for n in range(COUNT // 3):
+    for folder in ["work", "old", "old/backup"]:
+        for name in "abcdefgh":
+            write(f"circles/{n}/{folder}/{name}", f"{name} {n}")
+    for time, folder in enumerate(["old/backup", "work"]):
+        write(f"circles/{n}/{folder}/notes", f"notes {n}")
+        write(f"circles/{n}/{folder}/plan", f"plan {time} {n}", time)
+spared = {f"circles/{n}/old/backup": f"circles/{n}/work" for n in range(COUNT // 3)}
+assert near_pairs("circles") == spared
