@@ -789,3 +789,69 @@ test "work that's named first or is newer is kept, though it's near its backup's
     expect run_command(command) == CommandResult { stdout }
   })
 }
+
+// Makes the numbered photos in a folder. Each has the lines that `seq N 3000` prints.
+fn photos(folder: Str, count: Size) -> List<(Text, Text)> {
+  lines = List.filled_by(3000, n => "{n + 1}\n")
+  List.filled_by(count, n => ("{folder}/{n + 1}.jpg", lines[n..].join("")))
+}
+
+// Like `expect_report`, after giving each of the files in `from` another name, which `rename`
+// returns.
+fn expect_with_snapshot(
+  files: [(Text, Text)],
+  from: Str,
+  rename: concurrent fn(Str) -> Text,
+  command: Str,
+  stdout: Str,
+) {
+  with_files(files.map(((path, text)) => (path[..], text.bytes[..])), () => {
+    on_host(() => {
+      top = io.Folder.open_to_edit(".")
+      for (path, _) in files {
+        link = rename(path.strip_prefix(from) else continue)
+        top.make_folders(link.cut_last('/').0)
+        file_details.make_hard_link_in(top, path, link)
+      }
+    })
+
+    expect run_command(command) == CommandResult { stdout }
+  })
+}
+
+test "a contained folder and its hard-linked snapshot are one finding" with scenarios {
+  files = photos("d/mon", 100) + photos("d/mon/picks", 50)
+  expect_with_snapshot(files, "d/mon/", name => "d/tue/{name}", each("d", "--min 100K d"), """
+    675.2 KiB wasted: identical folders whose contents all exist in another (50 files each)
+      keep   d/mon
+      extra  d/mon/picks
+      extra  d/tue/picks
+      (hard links: a file's space is freed only with its last name)
+
+    Scanned 150 files in 5 folders: 675.2 KiB wasted in 1 finding.
+
+    """)
+}
+
+fn in_trip_if_early(name: Str) -> Text {
+  is_early = name.trim_suffix(".jpg").to_int() is some(number) and number <= 50
+  if is_early { "e/tue/trip/{name}" } else { "e/tue/{name}" }
+}
+
+test "a contained folder and a snapshot in which files were moved are two findings" with scenarios {
+  files = photos("e/photos", 130) + photos("e/mon", 100)
+  expect_with_snapshot(files, "e/mon/", in_trip_if_early, each("e", "--min 100K e"), """
+    1.3 MiB wasted: a folder whose contents all exist in another (100 files)
+      keep   e/photos
+      extra  e/mon
+      (hard links: a file's space is freed only with its last name)
+
+    0 B wasted: a folder whose contents all exist in another (100 files)
+      keep   e/photos
+      extra  e/tue
+      (hard links: a file's space is freed only with its last name)
+
+    Scanned 230 files in 5 folders: 1.3 MiB wasted in 2 findings.
+
+    """)
+}
