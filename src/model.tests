@@ -358,6 +358,36 @@ fn check_no_container_is_missed(model: Model, all: [Said]) {
   }
 }
 
+// Returns true if another folder contains this one, and has other names for all its files.
+fn Model.is_snapshot(self, folder: Str) -> Bool {
+  outside = @apart_from([folder])
+  held = @at(folder)
+  @folders().any(other => outside.has_copies(other, held) and outside.has_names(other, held))
+}
+
+// Hard links leave a file of a contained folder to be listed singly only if one of them is outside
+// the extra folders and the snapshots, and so would be listed anyway.
+fn check_links_hide_no_container(model: Model, all: [Said]) {
+  if all.any(said => said.near is not none) { return }
+
+  unsettled = model.without_extra_folders(all)
+  folders = model.folders()
+  snapshots = folders.filter(folder => model.is_snapshot(folder))
+  staying = unsettled.apart_from(snapshots).at("d").map(item => item.file)
+  for folder in snapshots {
+    loose = unsettled.at(folder).filter(item => item.has_bytes() and not staying.has(item.file))
+    if not loose.any(item => item.path.cut_last('/').0 == folder) { continue }
+
+    files = model.at(folder)
+      .filter(item => item.has_bytes() and not staying.has(item.file))
+      .map(item => item.file)
+    real = Model { ..unsettled, items: unsettled.items.filter(item => not files.has(item.file)) }
+    for other in folders {
+      expect overlap(other, folder) or not real.has_copies(other, model.at(folder))
+    }
+  }
+}
+
 fn is_in_any(path: Str, folders: [Text]) -> Bool {
   folders.any(folder => "{path}/".starts_with("{folder}/"))
 }
@@ -461,6 +491,7 @@ fn check_report(model: Model) {
   check_extras_are_separate(model, all)
   check_wastes(model, all)
   check_no_container_is_missed(model, all)
+  check_links_hide_no_container(model, all)
   has_near = all.any(said => said.near is not none)
   plain = if has_near { report(Model { ..model, near_limit: 0 }) } else { all }
   check_near_choices(model, all, plain)
@@ -518,6 +549,23 @@ test "the same holds on a drive where folders share only some of their files" (p
   check_report(Model.build(picks.flat_map(((place, one, other)) => {
     [Step.write(place, one, body_of(one)), Step.write(place, other, body_of(other))]
   })))
+}
+
+// Each is a name for one of two files with that text, so folders often share all of theirs.
+type SharedFiles = List<(Place, Name, Name, Bool)> where it.size <= 12
+
+test "the same holds on a drive of snapshots, which have a few files under many names" (
+  names: SharedFiles,
+) {
+  var words = List<Text>(), originals = Map<(Name, Bool), Text>(), paths = Set<Text>()
+  for (place, name, text, is_copy) in names {
+    path = "{place.path.trim_prefix("d/")}{name}"
+    if not paths.add(path) { continue }
+    original = originals.get_or_insert((text, is_copy), path)
+    words.push(if original == path { "{path}={body_of(text).text}" } else { "{path}:{original}" })
+  }
+
+  check_report(Model.of_words(words, none, 20))
 }
 
 test "the same holds on a drive of versions of one project" (
