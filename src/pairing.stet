@@ -208,7 +208,7 @@ fn Pairer.exchanges(self, listings: Listings, given_up: Set<Pair>) -> (List<Pair
   var wanted = List<Pair>(), unwanted = Set<Pair>()
   var neighbors = @neighbors(listings, id => @blocked.has(id))
   for near in @stuck.list() {
-    if @is_paired(near) { continue }
+    if @pair_of[near] is not none { continue }
     _ = neighbors.find(near, (kept, _) => {
       in_way = @in_way_of(Pair { near, kept }, given_up)
       if in_way.is_empty() or not @yields_to(near, kept) { return false }
@@ -248,7 +248,8 @@ pub fn choose(listings: Listings, standings: [Standing]) -> List<Pair> {
     (wanted, unwanted) = pairer.exchanges(listings, given_up)
     if wanted.is_empty() { return take pairer.pairs }
 
-    start = pairer.pairs.filter(pair => not unwanted.has(pair)) + wanted
+    // The wanted pairs come first, to outrank any that their subfolders got meanwhile.
+    start = wanted + pairer.pairs.filter(pair => not unwanted.has(pair))
     given_up.add_all(unwanted)
   }
 }

@@ -103,3 +103,12 @@ test "in a circle, the better of two that are near each other is spared" (
   if not is_nested { expected.push("{third}>{worse}") }
   expect paired(paths) == expected.sorted().join(" ")
 }
+
+test "the better one is spared even if the other's subfolder is near the third's" {
+  for folder in ["work", "old", "old/backup"] {
+    make("{folder}/e,f,g,h,i,j,k,l {folder}/s/p,q,r,t")
+  }
+
+  make("work/v=1@1 old/backup/v=2 work/s/u old/backup/s/u old/s/o1,o2")
+  expect paired() == "old/backup>work work/s>old/s"
+}
