@@ -56,8 +56,11 @@
   unless it can be a hard link. That includes the unchanged files of a snapshot or a cloned disk. No
   folder above it is extra, and it doesn't change the exit code.
 - A folder with an unreadable or changing entry can still be kept, for its files that are intact.
-- A folder that only has hard links to the kept one's files isn't reported. A real copy is reported
-  even if it wastes 0 B, as when it has a name outside the scan.
+- A folder that only has hard links to the kept one's files isn't reported, unless those names are
+  in extra folders themselves. A real copy is reported even if it wastes 0 B, as when it has a name
+  outside the scan or inside `.git`.
+- A folder of hard links to one container's files is extra for another that has real copies, if some
+  file's names are all in extra folders or in such folders of links. Otherwise it may go unreported.
 - A file's space is its size, or what it takes on the disk if that's less, as for a sparse file.
 - A file counts as changing if some program has it open for writing when it's about to be compared,
   or if it's repeated or its folder would be near, at its last check.

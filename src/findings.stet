@@ -32,8 +32,9 @@ type Planner {
   tree: read Tree,
   contents: read Contents,
   roles: List<Role>,
-  is_linked: List<Bool> = [],  // whether an earlier try found the entry to be only hard links
+  times_linked: List<u8> = [],  // how many earlier tries found the entry to be only hard links
   choices: List<Choice> = [],
+  passed_over: List<Twins> = [],   // of which some were only hard links to their container's files
   pinned: BitSet = BitSet.new(),   // the folders of the near pairs, and those above them
   hollow: BitSet = BitSet.new(),   // the folders above a near one's matching files
   last_twins: List<EntryId> = [],  // for each such file, the copy at the end of its chain of pairs
@@ -46,6 +47,10 @@ fn Planner.new(tree: Tree, contents: Contents) -> Planner {
 fn Planner.remains(self, id: EntryId) -> Bool { @roles[id] is :undecided | :kept }
 
 fn Planner.may_be_extra(self, id: EntryId) -> Bool { not @pinned.has(id) and not @hollow.has(id) }
+
+// A folder that a try found to be only hard links is passed over in the next, but can still go late
+// or as an identical one. If it's found so again, it stays, so that the tries end.
+fn Planner.is_given_up(self, id: EntryId) -> Bool { @times_linked[id] >= 2 }
 
 // Returns true for a hollow folder that's below a near one, and isn't kept for another.
 fn Planner.is_in_near_folder(self, id: EntryId) -> Bool { @hollow.has(id) and not @pinned.has(id) }
@@ -156,7 +161,8 @@ fn Planner.container_with_extras(self, containers: Containers, twins: Twins) -> 
     @remains(id) or (@contents.of_entry[id] is not none and not twins.overlap(@tree, @kept_for(id)))
   })
 
-  are_real_copies = twins.folders.all(id => @has_own_file(id, container, _ => true))
+  are_real_copies =
+    twins.folders.all(id => @has_own_file(id, container, name => not twins.holds(@tree, name)))
   if are_real_copies and not @is_outranked(container, twins) { container } else { none }
 }
 
@@ -168,35 +174,116 @@ fn Planner.can_stand_for(self, folder: EntryId, others: Twins) -> Bool {
   not is_circular and not @is_outranked(folder, others) and @can_go(others)
 }
 
+// Returns the twins that are more than other names for the container's files. Names in the other
+// twins don't count, since those go too.
+fn Planner.separate_twins(self, spare: Twins, container: EntryId) -> List<EntryId> {
+  twins = spare.filter(id => @times_linked[id] == 0)
+  twins.folders.filter(id => {
+    @has_own_file(
+      id,
+      container,
+      name => @roles[name] is not :extra(_) and not twins.holds(@tree, name),
+    )
+  })
+}
+
 fn Planner.settle_folders(edit self, containers: Containers, all_twins: Twins) {
-  twins = Twins { ..all_twins, folders: all_twins.folders.filter(id => @remains(id)) }
-  spare = Twins { ..all_twins, folders: twins.folders.filter(id => @may_be_extra(id)) }
+  twins = all_twins.filter(id => @remains(id))
+  spare = twins.filter(id => @may_be_extra(id))
   if spare.folders.is_empty() { return }
 
   found = containers.find(twins, id => @remains(id)) else @container_with_extras(containers, twins)
 
-  // A twin that's only hard links to the container's files wastes nothing, and isn't reported.
+  // A twin that's only hard links to the container's files wastes nothing, and is passed over.
   if found is some(container) {
-    extras = spare.folders.filter(id => not @is_linked[id] and @is_separate_from(id, container))
+    extras = @separate_twins(spare, container)
+    if extras.size < spare.folders.size { @passed_over.push(spare) }
     if not extras.is_empty() { return @record(:contained, container, extras) }
   }
 
   whole = twins.folders.filter(id => not @hollow.has(id))
   may_keep_any =
     whole.size == twins.folders.size or @can_stand_for(@best_to_keep(twins.folders), spare)
-  @keep_one(:same_folder, if may_keep_any { twins.folders } else { whole })
+  copies = if may_keep_any { twins.folders } else { whole }
+  @keep_one(:same_folder, copies.filter(id => not @is_given_up(id)))
 }
 
-// A container with no more than its extra's contents can be found extra later. The folder that's
-// kept in its place has all the same contents, so the earlier finding names that one instead.
+// A file is stranded if it has a real copy that remains, and each of its own names is extra or in a
+// folder that was passed over. Those folders then rely on names that go, or on each other.
+fn Planner.stranded_files(self) -> BitSet {
+  var passed = BitSet.new()
+  for twins in @passed_over {
+    for id in twins.folders.filter(id => @remains(id)) {
+      _ = passed.add_range(id, @tree.entries[id].end)
+    }
+  }
+
+  files = BitSet.of(passed.iter().filter_map(id => @tree.file_with_bytes(id)))
+  BitSet.of(files.iter().filter(file => {
+    names = @tree.files[file].names
+    content = @contents.of_entry[names[0]] else panic("a candidate's files were all compared")
+    names.all(id => passed.has(id) or not @remains(id))
+      and @contents.copies[content].any(id => @remains(id) and @tree.file_with_bytes(id) != file)
+  }))
+}
+
+// Looks for a container that isn't shunned, and calls extra the twins that are real copies of its
+// files, or whose links to them are extra by now. A link in a subfolder is left to that subfolder's
+// finding. Returns false if there are no such twins.
+fn Planner.contain_late(edit self, containers: Containers, twins: Twins, shunned: BitSet) -> Bool {
+  // Copies that are extra don't count here, since their findings may rely on a part of the twins.
+  container = containers.find(twins, id => @remains(id) and not shunned.has(id)) else return false
+  extras = twins.folders.filter(folder => {
+    @has_own_file(folder, container, name => not twins.holds(@tree, name))
+      or @tree.children(folder).any(id => {
+        @tree.file_with_bytes(id) is not none and @is_separate_from(id, container)
+      })
+  })
+
+  if not extras.is_empty() { @record(:contained, container, extras) }
+  not extras.is_empty()
+}
+
+// Tries again for each folder that was passed over and has a stranded file, which would otherwise
+// be listed singly. Returns true if some became extra.
+fn Planner.settle_passed_over(edit self, containers: Containers) -> Bool {
+  stranded = @stranded_files()
+  count = @choices.size
+  for all in copy @passed_over {
+    twins = all.filter(id => @remains(id) and not @is_given_up(id))
+    files = Set.of(
+      twins.folders.filter_map(id => @tree.files_at(id).first_where(file => stranded.has(file)))
+    )
+    if files.is_empty() or @contain_late(containers, twins, BitSet.new()) { continue }
+
+    // A container that has no name for those files has real copies of them.
+    names = files.keys().flat_map(file => @tree.files[file].names)
+    links = names.filter(id => @remains(id) and not twins.holds(@tree, id))
+    var shunned = @tree.folders_above(links)
+    for id in links { shunned.add(id) }
+    _ = @contain_late(containers, twins, shunned)
+  }
+
+  @choices.size > count
+}
+
+// A folder can be found extra late, if it's a container with no more than its extra's contents or
+// was passed over. The folder that's kept in its place has all its contents, so an earlier finding
+// names that one instead. It also loses any extras inside that folder, which may leave it none.
 // Returns the extras that are then only hard links to their kept folder's files.
-fn Planner.replace_extra_containers(edit self) -> List<EntryId> {
+fn Planner.revise_choices(edit self) -> List<EntryId> {
   var linked = List<EntryId>()
   for index in reverse 0..@choices.size {
-    :extra(later) = @roles[@choices[index].kept] else continue
-    kept = @choices[later].kept
-    @choices[index].kept = kept
-    linked.extend(@choices[index].extras.filter(id => not @is_separate_from(id, kept)))
+    if @choices[index].relation is :near(_) { continue }
+
+    extras = @choices[index].extras.filter(id => @roles[id] == :extra(index))
+    if @roles[@choices[index].kept] is :extra(later) {
+      kept = @choices[later].kept
+      linked.extend(extras.filter(id => not @is_separate_from(id, kept)))
+      @choices[index] = Choice { relation: :contained, kept, extras }
+    } else {
+      @choices[index].extras = extras
+    }
   }
 
   linked
@@ -207,14 +294,20 @@ fn Planner.replace_extra_containers(edit self) -> List<EntryId> {
 fn Planner.with_folders(take self, containers: Containers, candidates: [Twins]) -> Planner {
   from self
 
-  var is_linked = List.filled(@tree.entries.size, false)
+  var times_linked = List.filled(@tree.entries.size, u8(0))
   loop {
-    var planner = Planner { ..self, is_linked }
+    var planner = Planner { ..self, times_linked }
     for twins in candidates { planner.settle_folders(containers, twins) }
+    while planner.settle_passed_over(containers) {}
 
-    linked = planner.replace_extra_containers()
+    linked = planner.revise_choices()
     if linked.is_empty() { return planner }
-    for folder in linked { is_linked[folder..@tree.entries[folder].end].fill(true) }
+    for folder in linked {
+      times = times_linked[folder] + 1
+      for edit below in times_linked[folder..@tree.entries[folder].end] {
+        below = max(below, times)
+      }
+    }
   }
 }
 
@@ -287,7 +380,7 @@ fn plan_folders(tree: Tree, contents: Contents, near_limit: Limit) -> Planner {
   }
 }
 
-// Returns what's left of the choice, given that nothing inside a .git folder goes by itself.
+// Returns what's left of the choice, if anything. Nothing inside a .git folder goes by itself.
 fn Choice.sparing_git(self, tree: Tree) -> Choice? {
   if @relation is :near(near) {
     return if tree.entries[near.folder].git_place is :inside { none } else { self }

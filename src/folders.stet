@@ -31,6 +31,10 @@ fn shape_of(tree: Tree, contents: Contents, shape_ids: [ShapeId?], folder: Entry
 // One or more identical folders, in ascending order, and the distinct contents of each.
 pub data Twins { folders: List<EntryId>, contents: List<ContentId> }
 
+pub fn Twins.filter(self, is_wanted: fn(EntryId) -> Bool) -> Twins {
+  Twins { ..self, folders: @folders.filter(is_wanted) }
+}
+
 // Returns true if the entry is in one of the twins. No twin is inside another.
 pub fn Twins.holds(self, tree: Tree, id: EntryId) -> Bool {
   before = @folders.partition_point(folder => folder <= id)

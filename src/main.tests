@@ -843,12 +843,12 @@ test "a contained folder and a snapshot in which files were moved are two findin
   expect_with_snapshot(files, "e/mon/", in_trip_if_early, each("e", "--min 100K e"), """
     1.3 MiB wasted: a folder whose contents all exist in another (100 files)
       keep   e/photos
-      extra  e/mon
+      extra  e/tue
       (hard links: a file's space is freed only with its last name)
 
     0 B wasted: a folder whose contents all exist in another (100 files)
       keep   e/photos
-      extra  e/tue
+      extra  e/mon
       (hard links: a file's space is freed only with its last name)
 
     Scanned 230 files in 5 folders: 1.3 MiB wasted in 2 findings.

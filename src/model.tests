@@ -358,33 +358,26 @@ fn check_no_container_is_missed(model: Model, all: [Said]) {
   }
 }
 
-// Returns true if another folder contains this one, and has other names for all its files.
-fn Model.is_snapshot(self, folder: Str) -> Bool {
-  outside = @apart_from([folder])
+// Returns true if some folder apart from this one has real copies of all that's in it, among the
+// `unsettled` items. An identical folder is no container.
+fn Model.has_real_container(self, unsettled: Model, folder: Str) -> Bool {
   held = @at(folder)
-  @folders().any(other => outside.has_copies(other, held) and outside.has_names(other, held))
+  folders = @folders()
+  rest = unsettled.apart_from(folders.filter(twin => @listing(twin) == @listing(folder)))
+  files = held.filter(item => item.has_bytes()).map(item => item.file)
+  real = Model { ..rest, items: rest.items.filter(item => not files.has(item.file)) }
+  folders.any(other => not overlap(other, folder) and real.has_copies(other, held))
 }
 
-// Hard links leave a file of a contained folder to be listed singly only if one of them is outside
-// the extra folders and the snapshots, and so would be listed anyway.
+// However many names a file has, it isn't left to the single files if they could all go as parts of
+// contained folders.
 fn check_links_hide_no_container(model: Model, all: [Said]) {
   if all.any(said => said.near is not none) { return }
 
   unsettled = model.without_extra_folders(all)
-  folders = model.folders()
-  snapshots = folders.filter(folder => model.is_snapshot(folder))
-  staying = unsettled.apart_from(snapshots).at("d").map(item => item.file)
-  for folder in snapshots {
-    loose = unsettled.at(folder).filter(item => item.has_bytes() and not staying.has(item.file))
-    if not loose.any(item => item.path.cut_last('/').0 == folder) { continue }
-
-    files = model.at(folder)
-      .filter(item => item.has_bytes() and not staying.has(item.file))
-      .map(item => item.file)
-    real = Model { ..unsettled, items: unsettled.items.filter(item => not files.has(item.file)) }
-    for other in folders {
-      expect overlap(other, folder) or not real.has_copies(other, model.at(folder))
-    }
+  contained = model.folders().filter(folder => model.has_real_container(unsettled, folder))
+  for _, names in unsettled.at("d").filter(item => item.has_bytes()).group_by(item => item.file) {
+    expect not names.all(item => contained.has(item.path.cut_last('/').0))
   }
 }
 
@@ -734,4 +727,32 @@ test "what's inside a .git folder is spared, and no other choice changes" (steps
 
 test "the same for .git folders among versions of one project" (versions: Versions) {
   check_git_is_spared(Model.of_words(drives.words_of(versions), none, 20), each("a", "j", "s"))
+}
+
+fn check_words(words: Str) {
+  check_report(Model.of_words(words.words().map(word => Text(word)), none, 20))
+}
+
+test "a folder isn't passed over for a container that goes itself" {
+  check_words("b/x=1 a/t/x=2 a/s/x=1 c/x:a/s/x a/s/y:b/x c/s/y:a/s/x b/s/x=333 a/x:b/s/x")
+}
+
+test "a folder that was only links in one try can go in the next" {
+  check_words("a/x=1 c/s/y:a/x a/s/x=1 c/s/x:a/s/x a/t/y:a/x b/s/y=1 b/y=1")
+}
+
+test "a folder that was only links in one try can be kept for an identical one in the next" {
+  check_words("a/x=2 b/s/x:a/x a/y=2 b/x=1 b/s/y:a/x c/s/y=1 c/s/x:a/x y:b/x")
+}
+
+test "the kept one of identical folders goes late, and the other only has links to its container" {
+  check_words("c/z=2 c/y=1 a/s/y=2 b/s/y:c/z a/z=333 c/s/x:a/s/y")
+}
+
+test "a folder that goes late doesn't rely on extras for which a part of it was kept" {
+  check_words("""
+    c/own=0 c/x=1 c/s/y=2 c/s/z=3 c/s/t/v:c/s/y c/s/t/z:c/s/z f/m/v:c/s/y f/z:c/s/z
+    d/x=1 d/s/y=2 d/s/z=3 d/s/t/z=3 a/v:d/x a/s/y:d/s/y a/s/w:d/s/z a/s/t/z:d/s/t/z
+    e/x=1 e/m/s/y=2 e/s/w=3 e/s/t/w=3 e/p/z=3
+    """)
 }

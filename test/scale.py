@@ -73,3 +73,17 @@ for n in range(len(picks)):
     write(f"packs/{n}/own{n}", "")
 plain = cpu_seconds("packs", "Scanned 129,948 files in 18,565 folders: 0 B wasted in 18 findings.")
 assert searched < 3 * plain, (searched, plain)
+
+# Snapshots of one folder that differ only in a name all contain each other. Their real copy comes
+# last, and without it they all stay.
+for name in "ab":
+    write(f"moved/0/{name}", name)
+for n in range(1, COUNT // 2):
+    os.mkdir(f"moved/{n}")
+    os.link("moved/0/a", f"moved/{n}/a")
+    os.link("moved/0/b", f"moved/{n}/b{n}")
+for name in ["a", "own"]:
+    write(f"moved/real/{name}", name)
+expect_summary("moved", "Scanned 4 files in 5,002 folders: 1 B wasted in 1 finding.")
+write("moved/real/b", "b")
+expect_summary("moved", "Scanned 5 files in 5,002 folders: 2 B wasted in 5,000 findings.")
