@@ -855,3 +855,26 @@ test "a contained folder and a snapshot in which files were moved are two findin
 
     """)
 }
+
+test "a whole copy of a near folder's subfolder is one finding" with scenarios {
+  top: List<(Str, Str)> = [("a", "alpha"), ("b", "bravo!"), ("c", "charlie")]
+  docs: List<(Str, Str)> = [("d", "delta ok"), ("e", "echo echo")]
+  files = lines_in("job", top)
+    + lines_in("job/docs", docs + [("plan", "plan number two")])
+    + lines_in("d/old/job", top)
+    + lines_in("d/old/job/docs", docs + [("plan", "plan number one")])
+    + lines_in("d/docs", docs + [("plan", "plan number one")])
+  expect_report(files, each("job d", "--min 35 job d"), """
+    40 B wasted: nearly the same folders (5 of 6 files match)
+      keep   job
+      near   d/old/job
+      diff   d/old/job/docs/plan
+
+    35 B wasted: identical folders (3 files each)
+      keep   d/old/job/docs
+      extra  d/docs
+
+    Scanned 15 files in 7 folders: 75 B wasted in 2 findings.
+
+    """)
+}
