@@ -506,3 +506,36 @@ test "whichever call of a survey fails, it shows, and no folder above that entry
     )
   }
 }
+
+table Spot   | path: Str {
+  early      | "b"
+  late       | "z"
+  level      | "c/s"
+  deep_early | "e/f/g"
+  deep_late  | "y/f/g"
+}
+
+type Spots = List<Spot> where 1 <= it.size <= 3
+
+test "a copy of a near folder's subfolder is extra as a whole, wherever it lies" (spots: Spots) {
+  make("m/s/p m/s/v=1 m/e,f,g,h n/e,f,g,h n/s/p n/s/v=2@1")
+  copies = Set.of(spots.map(spot => Text(spot.path))).keys().sorted()
+  for folder in copies { make("{folder}/p {folder}/v=1") }
+  expect found().sorted()
+    == ["5: n ~ m, diff m/s/v", "{2 * copies.size}: m/s == {copies.join(" ")}"].sorted()
+}
+
+test "such a copy is still kept if it's named first, is hard-linked outside, or is in a kept folder" {
+  make("m/s/p m/s/v=1 m/e,f,g,h n/e,f,g,h n/s/p n/s/v=2@1 z/s/p z/s/v=1")
+  var paths: List<Path> = ["d"]
+  match each(0..3) {
+    0 => paths = ["d/z", "d"]
+    1 => file_details.make_hard_link("d/z/s/v", "outside")
+    else => make("z/w,x,y,own o/x,y o/w2=w")
+  }
+
+  (tree, all) = survey(paths)
+  expect all.any(
+    finding => tree.path(finding.kept) == "d/z/s/v" and tree.path(finding.extras[0]) == "d/m/s/v"
+  )
+}
