@@ -92,8 +92,9 @@
   can be near, and so can a container.
 - A finding gives way to a near one if acting on both would lose a file.
 - Only the outermost near folder is reported. A subfolder that has some of its matches is never
-  extra. If it has unmatched files too, it can be the `keep` for a folder outside the pair. If an
-  identical folder is better to keep, their files are listed singly.
+  extra. If it has unmatched files too, it can be the `keep` for a folder outside the pair. Depth and
+  name don't count against it. If an identical folder is better to keep for another reason, their
+  files are listed singly.
 - A near finding doesn't outrank one between subfolders that hold none of its matches, as when a
   subfolder was renamed. That's listed as a pair of folders.
 - A near folder's unmatched files can be in other findings, as `keep` or as `extra`.

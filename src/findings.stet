@@ -93,9 +93,13 @@ fn Planner.record_near(edit self, listings: Listings, pairs: [Pair]) {
   }
 }
 
+// A near folder's subfolder can't be extra, so to keep another copy leaves their files to be listed
+// singly. That isn't done just for that copy's depth or name.
 fn Planner.best_to_keep(self, entries: [EntryId]) -> EntryId {
-  entries.min_by(id => (not @pinned.has(id), folders.keeping_order(@tree, id, @roles[id] is :kept)))
-    else panic("a set of copies isn't empty")
+  entries.min_by(id => {
+    (not_kept, linked, rank, depth, _) = folders.keeping_order(@tree, id, @roles[id] is :kept)
+    (not @pinned.has(id), not_kept, linked, rank, not @is_in_near_folder(id), depth, id)
+  }) else panic("a set of copies isn't empty")
 }
 
 // Returns true if some file at `id` has no other name in `kept` that counts.
@@ -171,7 +175,7 @@ fn Planner.container_with_extras(self, containers: Containers, twins: Twins) -> 
 fn Planner.can_stand_for(self, folder: EntryId, others: Twins) -> Bool {
   is_circular = @is_in_near_folder(folder)
     and @last_twins[folder..@tree.entries[folder].end].any(twin => others.holds(@tree, twin))
-  not is_circular and not @is_outranked(folder, others) and @can_go(others)
+  not is_circular and not @is_outranked(folder, others)
 }
 
 // Returns the twins that are more than other names for the container's files. Names in the other
@@ -201,11 +205,13 @@ fn Planner.settle_folders(edit self, containers: Containers, all_twins: Twins) {
     if not extras.is_empty() { return @record(:contained, container, extras) }
   }
 
-  whole = twins.folders.filter(id => not @hollow.has(id))
-  may_keep_any =
-    whole.size == twins.folders.size or @can_stand_for(@best_to_keep(twins.folders), spare)
-  copies = if may_keep_any { twins.folders } else { whole }
-  @keep_one(:same_folder, copies.filter(id => not @is_given_up(id)))
+  may_keep_hollow = twins.folders.any(id => @hollow.has(id)) and @can_go(spare)
+  copies = twins.folders.filter(id => {
+    not @is_given_up(id)
+      and (not @hollow.has(id) or (may_keep_hollow and @can_stand_for(id, spare)))
+  })
+
+  @keep_one(:same_folder, copies)
 }
 
 // A file is stranded if it has a real copy that remains, and each of its own names is extra or in a

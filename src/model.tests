@@ -333,18 +333,18 @@ fn check_no_container_is_missed(model: Model, all: [Said]) {
     }
 
     // An identical folder that's only hard links to this one isn't reported, and doesn't contain
-    // it. Nor is one that has a near folder's matches, if this is the better of the two to keep.
+    // it. Nor is one that has a near folder's matches, if this is kept already or has to stay.
+    can_go = unsettled.apart_from([folder]).has_copies("d", held)
+    pairs = all.filter(said => said.relation != :same_file)
+    is_in_pair = pairs.any(said => overlap(said.kept, folder))
     unlisted_twins = folders.filter(twin => {
       is_hollow = matches.any(path => is_in_any(path, [twin]))
       model.listing(twin) == model.listing(folder)
-        and (is_hollow or model.has_names(folder, model.at(twin)))
+        and ((is_hollow and (is_in_pair or not can_go)) or model.has_names(folder, model.at(twin)))
     })
 
     // If it's in no reported pair, the drive as it stands has no container for it, extras and all.
     // That doesn't apply if it has the last copy of something.
-    can_go = unsettled.apart_from([folder]).has_copies("d", held)
-    pairs = all.filter(said => said.relation != :same_file)
-    is_in_pair = pairs.any(said => overlap(said.kept, folder))
     extras = pairs.flat_map(said => said.extras)
     for other in folders {
       if overlap(other, folder) { continue }

@@ -423,7 +423,7 @@ test "a subfolder with matches is never extra, but can be kept if it has more" {
   expect found() == ["4: k ~ a, diff a/s/v", "2: a/s == o/s"]
 
   make("b/p b/v=1")
-  expect found() == ["4: k ~ a, diff a/s/v", "2: b == o/s", "1: b/v = a/s/v", "1: b/p = k/s/p"]
+  expect found() == ["4: k ~ a, diff a/s/v", "4: a/s == b o/s"]
 }
 
 test "a renamed file or subfolder is unmatched, and is extra in its own finding" {
@@ -512,7 +512,7 @@ table Spot   | path: Str {
   late       | "z"
   level      | "c/s"
   deep_early | "e/f/g"
-  deep_late  | "y/f/g"
+  deep_late  | "y/h/i"
 }
 
 type Spots = List<Spot> where 1 <= it.size <= 3
