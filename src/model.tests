@@ -648,6 +648,17 @@ test "a drive on which a pair was once missed, as a tie flipped back and forth" 
   check_report(Model.of_words(drives.words_of(versions), none, 20))
 }
 
+test "a drive on which the best folder to keep leads back, until another pair gets its best" {
+  versions: Versions = [
+    Version { home: :c_j, is_small: false, edits: [(0, :symlink)] },
+    Version { home: :b, is_small: false, edits: [] },
+    Version { home: :a_k, is_small: false, edits: [(0, :rewritten)] },
+    Version { home: :c, is_small: false, edits: [(0, :rewritten_later)] },
+  ]
+
+  check_report(Model.of_words(drives.words_of(versions), none, 20))
+}
+
 test "a drive on which a container was once missed" {
   check_report(Model.build([
     :write(:a_t, :x, :one),

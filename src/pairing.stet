@@ -146,8 +146,14 @@ fn Pairer.pair_up(edit self, listings: Listings, is_first: Bool) {
   }
 }
 
-// Returns the best folder to keep for a pair's near one, of those that the search can find.
-fn Pairer.best_kept(self, edit neighbors: Neighbors, index: Size) -> EntryId? {
+// Returns the best folder to keep for a pair's near one, of those that the search can find. If
+// a better one leads back, it adds the pair to `held_back`.
+fn Pairer.best_kept(
+  self,
+  edit neighbors: Neighbors,
+  index: Size,
+  edit held_back: BitSet,
+) -> EntryId? {
   near = @pairs[index].near
   var found = List<((Size, Size), EntryId)>()
   _ = neighbors.find(near, (other, unmatched) => {
@@ -164,7 +170,9 @@ fn Pairer.best_kept(self, edit neighbors: Neighbors, index: Size) -> EntryId? {
 
     for id in ids {
       if @pairs[index].kept == id { return id }
-      if @yields_to(near, id) and not @leads_back(id, near) { return id }
+      if not @yields_to(near, id) { continue }
+      if not @leads_back(id, near) { return id }
+      held_back.add(index)
     }
   }
 
@@ -175,12 +183,20 @@ fn Pairer.best_kept(self, edit neighbors: Neighbors, index: Size) -> EntryId? {
 fn Pairer.improve(edit self, listings: Listings) {
   var among_whole = @neighbors(listings, id => @pair_of[id] is none)
   var among_near = @neighbors(listings, id => @pair_of[id] is not none)
-  for index in 0..@pairs.size {
-    kept = @best_kept(edit among_whole, index)
-      else @best_kept(edit among_near, index)
-      else panic("the first kept folder still will do")
-    @pairs[index].kept = kept
-    @rely_on(kept)
+  var waiting = List<Size>.filled_by(@pairs.size, index => index)
+  loop {
+    var held_back = BitSet.new(), has_changed = false
+    for index in waiting {
+      kept = @best_kept(edit among_whole, index, edit held_back)
+        else @best_kept(edit among_near, index, edit held_back)
+        else panic("the first kept folder still will do")
+      if replace(edit @pairs[index].kept, kept) != kept { has_changed = true }
+      @rely_on(kept)
+    }
+
+    // A folder that led back may not do so now. Each change is for the better, so this ends.
+    if not has_changed { return }
+    waiting = held_back.list()
   }
 }
 
