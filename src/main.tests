@@ -878,3 +878,32 @@ test "a whole copy of a near folder's subfolder is one finding" with scenarios {
 
     """)
 }
+
+test "the extra is the folder that a named link leads to, by its other name" with scenarios {
+  with_files([("f/archive/x", "four"), ("f/v2/x", "four")], () => {
+    on_host(() => file_details.make_symlink_below(io.Folder.open_to_edit("."), "f/latest", "v2"))
+    expect run_command("f/archive f/latest{each("", "/")} f/v2") == CommandResult {
+      stdout: """
+        4 B wasted: identical folders (1 file each)
+          keep   f/archive
+          extra  f/v2
+
+        Scanned 2 files in 2 folders: 4 B wasted in 1 finding.
+
+        """,
+    }
+  })
+}
+
+test "a named link stays in a kept, near or longer path" with scenarios {
+  files = project("f/archive", [("plan", "plan one")]) + project("f/v2", [("plan", "plan two")])
+  with_files(files.map(((path, text)) => (path[..], text.bytes[..])), () => {
+    on_host(() => file_details.make_symlink("f/v2", "latest"))
+    (command, lines) = each(
+      ("latest f/archive f/v2", "  keep   latest\n  near   f/archive\n"),
+      ("f/archive latest f/v2", "  near   latest\n  diff   latest/plan\n"),
+      ("--near 0 f/archive latest f/v2", "  keep   f/archive/docs\n  extra  latest/docs\n"),
+    )
+    expect run_command(command).stdout.contains(lines)
+  })
+}

@@ -62,15 +62,17 @@ END
 exec 7>&-
 grep -q '^dupfolders: busy/b/log: changed during the scan' err
 
-# A named folder is rechecked by its path, which may be a link.
+# A named folder is rechecked by its path, which may be a link. Removing that would free nothing.
 ln -s deep2 alias
-expect_report 0 deep alias <<'END'
+for name in alias alias/; do
+  expect_report 0 deep "$name" <<END
 4 B wasted: identical folders (1 file each)
   keep   deep
-  extra  alias
+  extra  $(printf %q "$(pwd -P)/deep2")
 
 Scanned 2 files in 62 folders: 4 B wasted in 1 finding.
 END
+done
 
 code=0
 "$PROGRAM" odd > /dev/full 2> err || code=$?
