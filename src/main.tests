@@ -907,3 +907,57 @@ test "a named link stays in a kept, near or longer path" with scenarios {
     expect run_command(command).stdout.contains(lines)
   })
 }
+
+// Some ways to name three identical folders. `leads_to` is below f.
+table Spelling   | text: Str        | leads_to: Str | is_link: Bool {
+  one            | "f/v1"           | "v1"          | false
+  two            | "f/v2"           | "v2"          | false
+  two_slash      | "f/v2/"          | "v2"          | false
+  two_by_link    | "alias/v2"       | "v2"          | false
+  latest         | "f/latest"       | "v2"          | true
+  latest_slash   | "f/latest/"      | "v2"          | true
+  latest_slashes | "alias/latest//" | "v2"          | true
+  link_to_link   | "f/newest"       | "v2"          | true
+  three          | "f/v3"           | "v3"          | false
+  draft          | "f/draft"        | "v3"          | true
+}
+
+type Spellings = List<Spelling> where 1 <= it.size <= 5
+
+test "however folders are named, each extra is a folder's own name" (named: Spellings)
+    with scenarios {
+  with_files([("f/v1/x", "1"), ("f/v2/x", "1"), ("f/v3/x", "1")], () => {
+    real = main_host().run_function(() => {
+      for (link, to) in [
+        ("alias", "f"),
+        ("f/latest", "v2"),
+        ("f/newest", "latest"),
+        ("f/draft", "v3"),
+      ] {
+        file_details.make_symlink_below(io.Folder.open_to_edit("."), link, to)
+      }
+
+      io.real_path("f")
+    })
+
+    var expected = List<Text>()
+    for folder, names in named.group_by(name => Text(name.leads_to)) {
+      own = names.first_where(name => not name.is_link)
+      expected.push(
+        if expected.is_empty() {
+          "  keep   {names[0].text}"
+        } else if own is some(name) {
+          "  extra  {name.text}"
+        } else {
+          "  extra  {real}/{folder}"
+        }
+      )
+    }
+
+    lines = run_command(named.map(name => name.text).join(" ")).stdout
+      .lines()
+      .filter(line => line.starts_with(" "))
+      .join("\n")
+    expect lines == if expected.size > 1 { expected.join("\n") } else { "" }
+  })
+}
