@@ -71,6 +71,8 @@
   off them. So the kept side of a finding that's gone still counts as kept, and isn't extra in turn.
 - A named folder is inside `.git` if its real path says so, or the path as given does after its last
   `..`. A file named `.git` is ordinary.
+- An extra that was named by a link is printed by the first of its given names that isn't one. A
+  name that only passes through a link, such as `link/.` or `link/sub`, isn't a link.
 - Paths are quoted for a shell. One with control characters, or that isn't UTF-8, is shown as $'…'.
 - `--min` changes no finding's waste, and what's in a finding that's left out isn't listed elsewhere.
 - SIZE may have leading zeros, but no sign, spaces or commas.

@@ -65,7 +65,7 @@ fn finding_text(tree: Tree, finding: Finding) -> Text {
       text.add("  {line.difference.name}   {quoted(tree.path(line.file))}\n")
     }
   } else {
-    for extra in finding.extras { text.add("  extra  {quoted(tree.path(extra))}\n") }
+    for extra in finding.extras { text.add("  extra  {quoted(tree.own_path(extra))}\n") }
   }
 
   if finding.has_hard_links {

@@ -198,12 +198,19 @@ fn outermost_first(paths: [Path]) -> List<Size> {
   order
 }
 
+// A final slash is ignored.
+fn is_link(path: Path) -> Bool { file_details.metadata(path, false)?.kind == :link }
+
 // Fails only if one of `paths` can't be opened. A problem below them is recorded in the tree.
 pub fn scan(paths: [Path]) -> Drive {
   var scanner = Scanner {}, tops = Map<EntryId, Top>()
+  var own_paths = Map<(Int, Int), Text>()  // for each named folder, its first name that's no link
   for rank, path in paths {
     folder = file_details.metadata_of(io.Folder.open_to_read(path))
     _ = scanner.ranks.get_or_insert((folder.device, folder.inode), rank)
+    if not is_link(path) {
+      _ = own_paths.get_or_insert((folder.device, folder.inode), path.display())
+    }
   }
 
   for rank in outermost_first(paths) {
@@ -212,8 +219,13 @@ pub fn scan(paths: [Path]) -> Drive {
     stamp = Stamp.of(file_details.metadata_of(top))
     if scanner.has_seen(stamp) { continue }
 
-    git_place = git.Place.of_named(path.display(), io.real_path(path))
+    real_path = io.real_path(path)
+    git_place = git.Place.of_named(path.display(), real_path)
     id = scanner.tree.add(none, path.display(), :folder(stamp), rank, git_place)
+    if is_link(path) {
+      scanner.tree.set_own_path(id, own_paths.get((stamp.device, stamp.inode)) else real_path)
+    }
+
     scanner.walk(top, id, stamp)
     tops[id] = Top { path, folder: top }
   }

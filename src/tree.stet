@@ -72,7 +72,11 @@ pub fn File.name_count(self) -> Size { max(max(@links, @names.size), 1) }
 
 pub fn File.is_linked_outside(self) -> Bool { @links > @names.size }
 
-pub type Tree { pub readonly entries: List<Entry>, pub readonly files: List<File> }
+pub type Tree {
+  pub readonly entries: List<Entry>,
+  pub readonly files: List<File>,
+  own_paths: Map<EntryId, Text> = Map(),  // of the top folders that were named by a link
+}
   claim every id, entry in @entries { id < entry.end <= @entries.size }
   // A file's names are exactly the entries that are that file, each once.
   claim every id, entry in @entries {
@@ -121,6 +125,8 @@ pub fn Tree.add(
   @entries.push(Entry { name, parent, top, rank, depth, end: id + 1, kind, problem, git_place })
   id
 }
+
+pub fn Tree.set_own_path(edit self, top: EntryId, take path: Text) { @own_paths[top] = path }
 
 pub fn Tree.close(edit self, folder: EntryId) { @entries[folder].end = @entries.size }
 
@@ -254,4 +260,9 @@ pub fn Tree.path(self, id: EntryId) -> Text {
   top = @entries[@entries[id].top].name
   if @entries[id].parent is none { return top }
   "{top.trim_suffix("/")}/{@path_below_top(id)}"
+}
+
+// Like `path`, but never a link to the entry, since removing that would leave the entry.
+pub fn Tree.own_path(self, id: EntryId) -> Text {
+  if @own_paths.get(id) is some(path) { path } else { @path(id) }
 }
