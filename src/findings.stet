@@ -386,8 +386,21 @@ fn plan_folders(tree: Tree, contents: Contents, near_limit: Limit) -> Planner {
   }
 }
 
+// True if no folder that's called near, and nothing that's called extra, is inside a .git folder.
+spec fn spares_git(tree: Tree, relation: Relation, extras: [EntryId]) -> Bool {
+  every id in if relation is :near(near) { [near.folder] } else { extras } {
+    tree.entries.get(id) is some(entry) and entry.git_place is not :inside
+  }
+}
+
+pub spec fn spare_git(tree: Tree, found: [Finding]) -> Bool {
+  every finding in found { spares_git(tree, finding.relation, finding.extras) }
+}
+
 // Returns what's left of the choice, if anything. Nothing inside a .git folder goes by itself.
 fn Choice.sparing_git(self, tree: Tree) -> Choice? {
+  claim if result is some(left) { spares_git(tree, left.relation, left.extras) }
+
   if @relation is :near(near) {
     return if tree.entries[near.folder].git_place is :inside { none } else { self }
   }
@@ -398,6 +411,8 @@ fn Choice.sparing_git(self, tree: Tree) -> Choice? {
 
 // Returns the choices of folders and then of files, in the order in which they were made.
 fn choose(tree: Tree, contents: Contents, near_limit: Limit) -> List<Choice> {
+  claim every choice in result { spares_git(tree, choice.relation, choice.extras) }
+
   var planner = plan_folders(tree, contents, near_limit)
   for content, copies in contents.copies {
     if contents.is_duplicated[content] {
@@ -436,6 +451,9 @@ fn has_hard_links(tree: Tree, extras: [EntryId]) -> Bool {
 fn with_wastes(tree: Tree, choices: [Choice]) -> List<Finding> {
   claim have_wastes_in_turn(tree, result)
   claim result.sum(finding => finding.waste) == ledger.freed_by_all(tree, removals_of(result))
+  claim result.size == choices.size and every turn, finding in result {
+    identical(finding.relation, choices[turn].relation) and finding.extras == choices[turn].extras
+  }
 
   removals = choices.map(choice => choice.extras)
   wastes = ledger.wastes(tree, removals)
@@ -471,6 +489,7 @@ pub spec fn are_in_order(found: [Finding]) -> Bool {
 pub fn find(tree: Tree, contents: Contents, near_limit: Limit) -> List<Finding> {
   claim are_in_order(result)
   claim have_true_wastes(tree, result)
+  claim spare_git(tree, result)
 
   var found = with_wastes(tree, choose(tree, contents, near_limit))
   spec unsorted = found

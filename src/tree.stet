@@ -88,6 +88,14 @@ pub type Tree {
   claim every file in @files {
     every at in 1..file.names.size { file.names[at - 1] < file.names[at] }
   }
+  // All that's in a .git folder is marked as inside it, level by level.
+  claim every entry in @entries {
+    if entry.parent is some(parent) {
+      @entries.get(parent) is some(above)
+        and (entry.git_place is :inside) == (above.git_place is not :outside)
+        and (entry.git_place is :outside) == (above.git_place is :outside and entry.name != ".git")
+    }
+  }
   // A problem with a file shows under all its names.
   claim every one in @entries {
     every other in @entries {
