@@ -4,10 +4,6 @@
 - **May a `.git` folder, or a folder above one, be near?** We say yes, as it isn't inside one. Its
   matching files then include those in `.git`, so acting on the finding gives up that repository,
   even if its `diff` and `only` files stay. The alternative is that no such folder is ever near.
-- **May `--min` show a finding that wastes less than SIZE, to keep the total true?** We say yes, just
-  when it has a hard link to a file that a shown finding's waste counts. That space isn't freed
-  without it, so leaving it out would break rules 2 and 9. The alternative is to leave it out, and
-  give a total that's less than the sum of the findings.
 
 ## Rules that must always hold
 1. Two files are called duplicates only after all their bytes were compared.
@@ -75,6 +71,8 @@
   name that only passes through a link, such as `link/.` or `link/sub`, isn't a link.
 - Paths are quoted for a shell. One with control characters, or that isn't UTF-8, is shown as $'…'.
 - `--min` changes no finding's waste, and what's in a finding that's left out isn't listed elsewhere.
+- `--min` shows a finding that wastes less than SIZE just when it has a hard link to a file that a
+  shown finding's waste counts, since rules 2 and 9 need it.
 - SIZE may have leading zeros, but no sign, spaces or commas.
 
 ## Rules for near folders
