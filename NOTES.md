@@ -70,7 +70,8 @@
 - An extra that was named by a link is printed by the first of its given names that isn't one. A
   name that only passes through a link, such as `link/.` or `link/sub`, isn't a link.
 - Paths are quoted for a shell. One with control characters, or that isn't UTF-8, is shown as $'…'.
-- `--min` changes no finding's waste, and what's in a finding that's left out isn't listed elsewhere.
+- `--min` changes no finding's waste, and what's in a finding that's left out isn't listed
+  elsewhere.
 - `--min` shows a finding that wastes less than SIZE just when it has a hard link to a file that a
   shown finding's waste counts, since rules 2 and 9 need it.
 - SIZE may have leading zeros, but no sign, spaces or commas.
@@ -92,9 +93,9 @@
   can be near, and so can a container.
 - A finding gives way to a near one if acting on both would lose a file.
 - Only the outermost near folder is reported. A subfolder that has some of its matches is never
-  extra. If it has unmatched files too, it can be the `keep` for a folder outside the pair. Depth and
-  name don't count against it. If an identical folder is better to keep for another reason, their
-  files are listed singly.
+  extra. If it has unmatched files too, it can be the `keep` for a folder outside the pair. Depth
+  and name don't count against it. If an identical folder is better to keep for another reason,
+  their files are listed singly.
 - A near finding doesn't outrank one between subfolders that hold none of its matches, as when a
   subfolder was renamed. That's listed as a pair of folders.
 - A near folder's unmatched files can be in other findings, as `keep` or as `extra`.

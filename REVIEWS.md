@@ -1,5 +1,7 @@
 # Reviews
 
+Bugs 1 to 3 and points 9 and 10 have since been mended, and the owner has accepted point 2.
+
 ## 2027-01-06, at 5203d0c (after `--min`)
 Two bugs were found. Neither loses data.
 

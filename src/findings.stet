@@ -1,5 +1,6 @@
 // Decides which entries are extra, and which are kept in their place. Folders are settled from the
-// top down, and what's extra isn't named in any later finding.
+// top down, apart from those passed over for their hard links, which come last. What's extra isn't
+// named in any later finding.
 import bitset { BitSet }
 import ./containers { Containers }
 import ./contents { Contents }

@@ -202,7 +202,7 @@ fn Pairer.improve(edit self, listings: Listings) {
 
 // Returns the pairs that would have to give way for this one, or no pairs if that wouldn't open its
 // circle. One gives way if its near folder is the better of two in the circle that are near each
-// other, and its kept folder is no such better.
+// other, and its own kept folder isn't near that one in turn.
 fn Pairer.in_way_of(self, wanted: Pair, given_up: Set<Pair>) -> List<Pair> {
   var in_way = List<Pair>()
   stays_closed = @closes_circle(wanted, (last, next) => {

@@ -525,7 +525,7 @@ test "a copy of a near folder's subfolder is extra as a whole, wherever it lies"
     == ["5: n ~ m, diff m/s/v", "{2 * copies.size}: m/s == {copies.join(" ")}"].sorted()
 }
 
-test "such a copy is still kept if it's named first, is hard-linked outside, or is in a kept folder" {
+test "such a copy is still kept if it's named first, linked outside, or in a kept folder" {
   make("m/s/p m/s/v=1 m/e,f,g,h n/e,f,g,h n/s/p n/s/v=2@1 z/s/p z/s/v=1")
   var paths: List<Path> = ["d"]
   match each(0..3) {
