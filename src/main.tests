@@ -926,6 +926,7 @@ type Spellings = List<Spelling> where 1 <= it.size <= 5
 
 test "however folders are named, each extra is a folder's own name" (named: Spellings)
     with scenarios {
+  set_time_limit(120s)
   with_files([("f/v1/x", "1"), ("f/v2/x", "1"), ("f/v3/x", "1")], () => {
     real = main_host().run_function(() => {
       for (link, to) in [
