@@ -962,3 +962,164 @@ test "however folders are named, each extra is a folder's own name" (named: Spel
     expect lines == if expected.size > 1 { expected.join("\n") } else { "" }
   })
 }
+
+test "a copy is found inside its wrappers, and a backup inside its own folder" with scenarios {
+  job: List<(Str, Str)> = [("a", "alpha"), ("docs/b", "bravo!")]
+  pics: List<(Str, Str)> = [("c", "charlie"), ("d", "delta ok")]
+  files = lines_in("d/job", job)
+    + lines_in("d/job/backup", job)
+    + lines_in("d/old/2019/pics", pics)
+    + lines_in("d/pics", pics)
+  expect_report(
+    files,
+    "d",
+    """
+      17 B wasted: identical folders (2 files each)
+        keep   d/pics
+        extra  d/old/2019/pics
+
+      13 B wasted: a folder whose contents all exist in another (2 files)
+        keep   d/job
+        extra  d/job/backup
+
+      Scanned 8 files in 9 folders: 30 B wasted in 2 findings.
+
+      """,
+  )
+}
+
+test "identical folders are all extra if another has their files under any names" with scenarios {
+  picks: List<(Str, Str)> = [("one", "alpha"), ("two", "bravo!")]
+  files = lines_in("d/all", [("a", "alpha"), ("more/b", "bravo!"), ("own", "charlie")])
+    + lines_in("d/p", picks)
+    + lines_in("d/q", picks)
+  expect_report(
+    files,
+    "d",
+    """
+      26 B wasted: identical folders whose contents all exist in another (2 files each)
+        keep   d/all
+        extra  d/p
+        extra  d/q
+
+      Scanned 7 files in 5 folders: 26 B wasted in 1 finding.
+
+      """,
+  )
+}
+
+test "a folder with an empty file is contained only in one with that name" with scenarios {
+  empty: List<(Text, Text)> = [("d/all/done", ""), ("d/p/done", ""), ("d/q/todo", "")]
+  files = lines_in("d/all", [("a", "alpha"), ("b", "bravo!"), ("own", "charlie")])
+    + lines_in("d", [("p/a", "alpha"), ("q/b", "bravo!")])
+  expect_report(
+    files + empty,
+    "d",
+    """
+      6 B wasted: a folder whose contents all exist in another (2 files)
+        keep   d/all
+        extra  d/p
+
+      7 B wasted: identical files
+        keep   d/all/b
+        extra  d/q/b
+
+      Scanned 8 files in 4 folders: 13 B wasted in 2 findings.
+
+      """,
+  )
+}
+
+test "a folder that's named first and again is kept, and its own repeat is listed" with scenarios {
+  repeats: List<(Str, Str)> = [("a", "alpha"), ("b", "alpha")]
+  files = lines_in("d/copy", repeats) + lines_in("d/master", repeats)
+  expect_report(
+    files,
+    "d/master d d/master",
+    """
+      12 B wasted: identical folders (2 files each)
+        keep   d/master
+        extra  d/copy
+
+      6 B wasted: identical files
+        keep   d/master/a
+        extra  d/master/b
+
+      Scanned 4 files in 3 folders: 18 B wasted in 2 findings.
+
+      """,
+  )
+}
+
+test "a version that's near only the next one has that as its kept folder" with scenarios {
+  shared: List<(Str, Str)> = [("a", "alpha"), ("b", "bravo!"), ("c", "charlie")]
+  files = lines_in("v1", shared + [("d", "d one"), ("e", "e one")])
+    + lines_in("v2", shared + [("d", "d one"), ("e", "echo echo")])
+    + lines_in("v3", shared + [("d", "delta ok"), ("e", "echo echo")])
+  expect_report(
+    files,
+    "v3 v2 v1",
+    """
+      31 B wasted: nearly the same folders (4 of 5 files match)
+        keep   v3
+        near   v2
+        diff   v2/d
+
+      27 B wasted: nearly the same folders (4 of 5 files match)
+        keep   v2
+        near   v1
+        diff   v1/e
+
+      Scanned 15 files in 3 folders: 58 B wasted in 2 findings.
+
+      """,
+  )
+}
+
+test "a folder above a .git folder can be near, by the files in that too" with scenarios {
+  shared: List<(Str, Str)> = [
+    ("a", "alpha"),
+    ("b", "bravo!"),
+    (".git/HEAD", "charlie"),
+    (".git/config", "delta ok"),
+  ]
+  files = lines_in("work", shared + [(".git/index", "index two")])
+    + lines_in("old", shared + [(".git/index", "index one")])
+  expect_report(
+    files,
+    "work old",
+    """
+      30 B wasted: nearly the same folders (4 of 5 files match)
+        keep   work
+        near   old
+        diff   old/.git/index
+
+      Scanned 10 files in 4 folders: 30 B wasted in 1 finding.
+
+      """,
+  )
+}
+
+test "a file inside .git can be kept, and a bare repository is ordinary" with scenarios {
+  files = lines_in("g/.git/refs", [("x", "alpha"), ("y", "alpha"), ("own", "bravo!")])
+    + lines_in("site.git", [("z", "alpha"), ("own", "charlie")])
+  expect_report(
+    files,
+    "g/.git/refs site.git",
+    """
+      6 B wasted: identical files
+        keep   g/.git/refs/x
+        extra  site.git/z
+
+      Scanned 5 files in 2 folders: 6 B wasted in 1 finding.
+
+      """,
+  )
+}
+
+test "if one named folder is missing, the others aren't reported" with scenarios {
+  with_files([("d/a", "alpha\n"), ("d/b", "alpha\n")], () => {
+    expect run_command("d gone")
+      == CommandResult { exit_code: 2, stderr: "dupfolders: \"gone\": no such file or folder\n" }
+  })
+}
