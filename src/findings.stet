@@ -8,7 +8,9 @@ import ./folders { Twins }
 import ./ledger
 import ./likeness { Limit, Listings, Near }
 import ./pairing { Pair, Standing }
+import ./sparing
 import ./tree { EntryId, Tree }
+import ./wastes
 
 // How each extra entry relates to the kept one. A near folder's extras are its matching files.
 pub type Relation = same_folder | contained | near(Near) | same_file
@@ -23,7 +25,7 @@ pub data Finding {
 }
 
 // A finding whose waste isn't known yet.
-data Choice { relation: Relation, kept: EntryId, extras: List<EntryId> }
+pub data Choice { relation: Relation, kept: EntryId, extras: List<EntryId> }
 
 // What the choices so far say of an entry, or of a folder above it. In a near folder, all is
 // `matched` but the unmatched files and the folders above them.
@@ -387,32 +389,11 @@ fn plan_folders(tree: Tree, contents: Contents, near_limit: Limit) -> Planner {
   }
 }
 
-// True if no folder that's called near, and nothing that's called extra, is inside a .git folder.
-spec fn spares_git(tree: Tree, relation: Relation, extras: [EntryId]) -> Bool {
-  every id in if relation is :near(near) { [near.folder] } else { extras } {
-    tree.entries.get(id) is some(entry) and entry.git_place is not :inside
-  }
-}
-
-pub spec fn spare_git(tree: Tree, found: [Finding]) -> Bool {
-  every finding in found { spares_git(tree, finding.relation, finding.extras) }
-}
-
-// Returns what's left of the choice, if anything. Nothing inside a .git folder goes by itself.
-fn Choice.sparing_git(self, tree: Tree) -> Choice? {
-  claim if result is some(left) { spares_git(tree, left.relation, left.extras) }
-
-  if @relation is :near(near) {
-    return if tree.entries[near.folder].git_place is :inside { none } else { self }
-  }
-
-  extras = @extras.filter(id => tree.entries[id].git_place is not :inside)
-  if extras.is_empty() { none } else { Choice { ..self, extras } }
-}
-
 // Returns the choices of folders and then of files, in the order in which they were made.
 fn choose(tree: Tree, contents: Contents, near_limit: Limit) -> List<Choice> {
-  claim every choice in result { spares_git(tree, choice.relation, choice.extras) }
+  claim every choice in result {
+    sparing.lies_outside_git(tree, choice.relation, choice.extras)
+  }
 
   var planner = plan_folders(tree, contents, near_limit)
   for content, copies in contents.copies {
@@ -422,56 +403,7 @@ fn choose(tree: Tree, contents: Contents, near_limit: Limit) -> List<Choice> {
   }
 
   // This comes last, so that a copy in a .git folder is never kept just because it has to stay.
-  planner.choices.filter_map(choice => choice.sparing_git(tree))
-}
-
-spec fn removals_of(found: [Finding]) -> [ledger.Removal] { found.map(finding => finding.extras) }
-
-// Each finding's waste is what removing its extras frees, after those of the findings before it.
-spec fn have_wastes_in_turn(tree: Tree, found: [Finding]) -> Bool {
-  every turn, finding in found {
-    finding.waste == ledger.freed_in_turn(tree, removals_of(found), turn)
-  }
-}
-
-pub spec fn have_true_total(tree: Tree, found: [Finding]) -> Bool {
-  found.sum(finding => finding.waste) == ledger.freed_by_all(tree, removals_of(found))
-}
-
-// The wastes are right for some order of removal, and add up to what removing all extras frees.
-pub spec fn have_true_wastes(tree: Tree, found: [Finding]) -> Bool {
-  have_true_total(tree, found) and any order: List<Finding> {
-    is_permutation(found, order) and have_wastes_in_turn(tree, order)
-  }
-}
-
-fn has_hard_links(tree: Tree, extras: [EntryId]) -> Bool {
-  extras.any(extra => tree.files_at(extra).any(file => tree.files[file].name_count() > 1))
-}
-
-fn with_wastes(tree: Tree, choices: [Choice]) -> List<Finding> {
-  claim have_wastes_in_turn(tree, result)
-  claim result.sum(finding => finding.waste) == ledger.freed_by_all(tree, removals_of(result))
-  claim result.size == choices.size and every turn, finding in result {
-    identical(finding.relation, choices[turn].relation) and finding.extras == choices[turn].extras
-  }
-
-  removals = choices.map(choice => choice.extras)
-  wastes = ledger.wastes(tree, removals)
-  found = List.filled_by(choices.size, turn => {
-    Choice { relation, kept, extras } = choices[turn]
-    Finding {
-      relation,
-      kept,
-      extras,
-      waste: wastes[turn],
-      turn,
-      has_hard_links: has_hard_links(tree, extras),
-    }
-  })
-
-  prove removals_of(found) == removals
-  found
+  planner.choices.filter_map(choice => sparing.trim(tree, choice))
 }
 
 spec fn may_precede(first: Finding, second: Finding) -> Bool {
@@ -489,12 +421,12 @@ pub spec fn are_in_order(found: [Finding]) -> Bool {
 // Returns the findings in the report's order.
 pub fn find(tree: Tree, contents: Contents, near_limit: Limit) -> List<Finding> {
   claim are_in_order(result)
-  claim have_true_wastes(tree, result)
-  claim spare_git(tree, result)
+  claim wastes.have_true_wastes(tree, result)
+  claim sparing.leave_git_whole(tree, result)
 
-  var found = with_wastes(tree, choose(tree, contents, near_limit))
+  var found = wastes.count(tree, choose(tree, contents, near_limit))
   spec unsorted = found
   found.sort_by(finding => (finding.relation is :same_file, -finding.waste, finding.extras[0]))
-  proof ledger.order_is_ignored(tree, removals_of(found), removals_of(unsorted))
+  proof ledger.order_is_ignored(tree, wastes.removals_of(found), wastes.removals_of(unsorted))
   found
 }

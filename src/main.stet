@@ -3,12 +3,12 @@
 // The command line and the exit codes. survey.stet has the steps of a run.
 import cli
 import io
-import ./findings
 import ./likeness { Limit }
 import ./report
 import ./selection
 import ./sizes { ByteSize }
 import ./survey
+import ./wastes
 
 // It writes nothing to the drive. The system may still move the access time of what it reads.
 claim never uses files except [files.read]
@@ -26,7 +26,7 @@ claim before report.write(tree, shown, left_out, _) {
 }
 
 // It never promises space that acting on the report wouldn't free.
-claim before report.write(tree, shown, _, _) { findings.have_true_total(tree, shown) }
+claim before report.write(tree, shown, _, _) { wastes.have_true_total(tree, shown) }
 
 // The exit codes, apart from 0.
 const some_entries_unknown: u8 = 1

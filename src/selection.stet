@@ -2,6 +2,7 @@
 import ./findings { Finding }
 import ./ledger
 import ./tree { Tree }
+import ./wastes
 
 spec fn large_ones(found: [Finding], min_waste: Int) -> [Finding] {
   found.filter(finding => finding.waste >= min_waste)
@@ -20,7 +21,7 @@ pub spec fn is_faithful(found: [Finding], min_waste: Int, shown: [Finding]) -> B
 // link to a file that a shown one counts as waste, since that space wouldn't be freed without it.
 pub fn to_show(tree: Tree, take found: List<Finding>, min_waste: Int) -> List<Finding> {
   claim is_faithful(old found, min_waste, result)
-  claim if findings.have_true_total(tree, old found) { findings.have_true_total(tree, result) }
+  claim if wastes.have_true_total(tree, old found) { wastes.have_true_total(tree, result) }
 
   if min_waste == 0 { return found }
 

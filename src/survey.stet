@@ -8,14 +8,16 @@ import ./promises
 import ./reading
 import ./recheck
 import ./scan { Drive }
+import ./sparing
 import ./tree { EntryId, FileId, Problem, Tree }
+import ./wastes
 
 // People delete what the report calls extra, so it's better to print nothing than a wrong one.
 fn audited_findings(tree: Tree, groups: [List<FileId>], near_limit: Limit) -> List<Finding> {
   claim audit.are_sound(tree, Contents.of(tree, groups), result, audit.extras_of(result))
   claim promises.are_kept(tree, groups, result)
-  claim findings.are_in_order(result) and findings.have_true_wastes(tree, result)
-  claim findings.spare_git(tree, result)
+  claim findings.are_in_order(result) and wastes.have_true_wastes(tree, result)
+  claim sparing.leave_git_whole(tree, result)
 
   contents = Contents.of(tree, groups)
   found = findings.find(tree, contents, near_limit)
@@ -43,8 +45,8 @@ fn unmatched_files(found: [Finding]) -> List<EntryId> {
 // Leaves out whatever was unreadable or has changed since the scan, and settles the rest.
 fn conclude(take drive: Drive, matches: Matches, near_limit: Limit) -> (Tree, List<Finding>) {
   claim promises.are_kept(result.0, matches.groups, result.1)
-  claim findings.are_in_order(result.1) and findings.have_true_wastes(result.0, result.1)
-  claim findings.spare_git(result.0, result.1)
+  claim findings.are_in_order(result.1) and wastes.have_true_wastes(result.0, result.1)
+  claim sparing.leave_git_whole(result.0, result.1)
   claim every trouble in matches.troubles { result.0.is_file_flagged(trouble.file) }
   claim every id: EntryId {
     if recheck.has_failed(id) { result.0.is_flagged(id) }
@@ -82,11 +84,11 @@ pub fn survey(paths: [Path], near_limit: Limit = likeness.default_limit) -> (Tre
   }
 
   claim if succeeds {
-    findings.are_in_order(result.1) and findings.have_true_wastes(result.0, result.1)
+    findings.are_in_order(result.1) and wastes.have_true_wastes(result.0, result.1)
   }
 
   // Nothing inside a .git folder is extra or near by itself.
-  claim if succeeds { findings.spare_git(result.0, result.1) }
+  claim if succeeds { sparing.leave_git_whole(result.0, result.1) }
 
   // Whatever failed a read or its last check has a problem, and a file has it under all its names.
   claim if succeeds {
