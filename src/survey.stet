@@ -8,6 +8,7 @@ import ./promises
 import ./reading
 import ./recheck
 import ./scan { Drive }
+import ./search
 import ./sparing
 import ./tree { EntryId, FileId, Problem, Tree }
 import ./wastes
@@ -20,7 +21,7 @@ fn audited_findings(tree: Tree, groups: [List<FileId>], near_limit: Limit) -> Li
   claim sparing.leave_git_whole(tree, result)
 
   contents = Contents.of(tree, groups)
-  found = findings.find(tree, contents, near_limit)
+  found = search.find(tree, contents, near_limit)
   if not audit.passes(tree, contents, found) { panic("the findings aren't safe to act on") }
 
   // The lemma requires this, which otherwise takes a long search.

@@ -1,0 +1,141 @@
+// The choices so far of what's extra and what's kept, and the role that they give each entry.
+// What's extra isn't named in any later choice.
+import bitset { BitSet }
+import ./contents { Contents }
+import ./findings { Choice, Relation }
+import ./folders
+import ./likeness { Listings }
+import ./pairing { Pair }
+import ./tree { EntryId, Tree }
+
+// What the choices so far say of an entry, or of a folder above it. In a near folder, all is
+// `matched` but the unmatched files and the folders above them.
+pub type Role = undecided | kept | extra(choice: Size) | matched(choice: Size)
+
+pub type Plan {
+  pub readonly tree: read Tree,
+  pub readonly contents: read Contents,
+  pub readonly roles: List<Role>,
+  pub readonly choices: List<Choice> = [],
+  pinned: BitSet = BitSet.new(),                // the near pairs' folders, and those above them
+  pub readonly hollow: BitSet = BitSet.new(),   // the folders above a near one's matching files
+  pub readonly last_twins: List<EntryId> = [],  // for each such file, the last copy in its chain
+}
+
+pub fn Plan.new(tree: Tree, contents: Contents) -> Plan {
+  Plan { tree, contents, roles: List.filled(tree.entries.size, Role.undecided) }
+}
+
+pub fn Plan.remains(self, id: EntryId) -> Bool { @roles[id] is :undecided | :kept }
+
+pub fn Plan.may_be_extra(self, id: EntryId) -> Bool { not @pinned.has(id) and not @hollow.has(id) }
+
+// Returns true for a hollow folder that's below a near one, and isn't kept for another.
+pub fn Plan.is_in_near_folder(self, id: EntryId) -> Bool { @hollow.has(id) and not @pinned.has(id) }
+
+fn Plan.mark_kept(edit self, first: EntryId, end: EntryId) {
+  for edit role in @roles[first..end] {
+    if role is :undecided { role = :kept }
+  }
+}
+
+// Makes the choices of near folders, which come before all the others.
+pub fn Plan.record_near(edit self, listings: Listings, pairs: [Pair]) {
+  var unmatched = List<EntryId>()
+  @last_twins = List.filled_by(@tree.entries.size, id => id)
+  for pair in pairs {
+    near = listings.compare(pair.near, pair.kept)
+    for found in near.matches { @last_twins[found.file] = found.twin }
+    for line in near.unmatched { unmatched.push(line.file) }
+    extras = near.matches.map(found => found.file)
+    @roles[pair.near..@tree.entries[pair.near].end].fill(:matched(@choices.size))
+    @choices.push(Choice { relation: :near(near), kept: pair.kept, extras })
+  }
+
+  for id in @tree.folders_above(unmatched).list() + unmatched { @roles[id] = :undecided }
+
+  // A kept folder needs no mark of its own, since it's pinned.
+  keeps = Set.of(pairs.map(pair => pair.kept)).keys()
+  for kept in keeps { @mark_kept(kept + 1, @tree.entries[kept].end) }
+
+  paired = pairs.map(pair => pair.near) + keeps
+  @pinned = @tree.folders_above(paired)
+  for folder in paired { @pinned.add(folder) }
+  @hollow = @tree.folders_above(@choices.flat_map(choice => choice.extras))
+
+  // Each pass doubles how much of a chain has been followed.
+  var followed = 1
+  while followed < pairs.size {
+    @last_twins = @last_twins.map(twin => @last_twins[twin])
+    followed *= 2
+  }
+}
+
+// A near folder's subfolder can't be extra, so to keep another copy leaves their files to be listed
+// singly. That isn't done just for that copy's depth or name.
+fn Plan.best_to_keep(self, entries: [EntryId]) -> EntryId {
+  entries.min_by(id => {
+    (not_kept, linked, rank, depth, _) = folders.keeping_order(@tree, id, @roles[id] is :kept)
+    (not @pinned.has(id), not_kept, linked, rank, not @is_in_near_folder(id), depth, id)
+  }) else panic("a set of copies isn't empty")
+}
+
+// Returns true if some file at `id` has no other name in `kept` that counts.
+pub fn Plan.has_own_file(self, id: EntryId, kept: EntryId, counts: fn(EntryId) -> Bool) -> Bool {
+  @tree.files_at(id).any(file => {
+    names_in_kept = @tree.within(kept, @tree.files[file].names)
+    @tree.files[file].stamp.size > 0
+      and not names_in_kept.any(name => counts(name) and not @tree.holds(id, name))
+  })
+}
+
+// Returns false if the entry only has other names for the files in `kept` that aren't extra.
+pub fn Plan.is_separate_from(self, id: EntryId, kept: EntryId) -> Bool {
+  @has_own_file(id, kept, name => @roles[name] is not :extra(_))
+}
+
+pub fn Plan.record(edit self, relation: Relation, kept: EntryId, take extras: List<EntryId>) {
+  if @roles[kept] is :undecided { @mark_kept(kept, @tree.entries[kept].end) }
+  for extra in extras {
+    @roles[extra..@tree.entries[extra].end].fill(:extra(@choices.size))
+  }
+
+  @choices.push(Choice { relation, kept, extras })
+}
+
+// Keeps one of these identical entries, and calls the others extra.
+pub fn Plan.keep_one(edit self, relation: Relation, copies: [EntryId]) {
+  if copies.size < 2 { return }
+  kept = @best_to_keep(copies)
+  extras = copies.filter(id => id != kept and @may_be_extra(id) and @is_separate_from(id, kept))
+  if not extras.is_empty() { @record(relation, kept, extras) }
+}
+
+// Returns the entry itself if it remains, or else the one that's kept in its place.
+pub fn Plan.kept_for(self, id: EntryId) -> EntryId {
+  var at = if @roles[id] is :matched(_) { @last_twins[id] } else { id }
+  while @roles[at] is :extra(choice) { at = @choices[choice].kept }
+  at
+}
+
+// A folder can be found extra late, if it's a container with no more than its extra's contents or
+// was passed over. The folder that's kept in its place has all its contents, so an earlier finding
+// names that one instead. It also loses any extras inside that folder, which may leave it none.
+// Returns the extras that are then only hard links to their kept folder's files.
+pub fn Plan.revise_choices(edit self) -> List<EntryId> {
+  var linked = List<EntryId>()
+  for index in reverse 0..@choices.size {
+    if @choices[index].relation is :near(_) { continue }
+
+    extras = @choices[index].extras.filter(id => @roles[id] == :extra(index))
+    if @roles[@choices[index].kept] is :extra(later) {
+      kept = @choices[later].kept
+      linked.extend(extras.filter(id => not @is_separate_from(id, kept)))
+      @choices[index] = Choice { relation: :contained, kept, extras }
+    } else {
+      @choices[index].extras = extras
+    }
+  }
+
+  linked
+}
