@@ -28,6 +28,8 @@ pub fn Plan.new(tree: Tree, contents: Contents) -> Plan {
 
 pub fn Plan.remains(self, id: EntryId) -> Bool { @roles[id] is :undecided | :kept }
 
+pub fn Plan.is_extra(self, id: EntryId) -> Bool { @roles[id] is :extra(_) }
+
 pub fn Plan.may_be_extra(self, id: EntryId) -> Bool { not @pinned.has(id) and not @hollow.has(id) }
 
 // Returns true for a hollow folder that's below a near one, and isn't kept for another.
@@ -73,25 +75,11 @@ pub fn Plan.record_near(edit self, listings: Listings, pairs: [Pair]) {
 
 // A near folder's subfolder can't be extra, so to keep another copy leaves their files to be listed
 // singly. That isn't done just for that copy's depth or name.
-fn Plan.best_to_keep(self, entries: [EntryId]) -> EntryId {
+pub fn Plan.best_to_keep(self, entries: [EntryId]) -> EntryId {
   entries.min_by(id => {
     (not_kept, linked, rank, depth, _) = folders.keeping_order(@tree, id, @roles[id] is :kept)
     (not @pinned.has(id), not_kept, linked, rank, not @is_in_near_folder(id), depth, id)
   }) else panic("a set of copies isn't empty")
-}
-
-// Returns true if some file at `id` has no other name in `kept` that counts.
-pub fn Plan.has_own_file(self, id: EntryId, kept: EntryId, counts: fn(EntryId) -> Bool) -> Bool {
-  @tree.files_at(id).any(file => {
-    names_in_kept = @tree.within(kept, @tree.files[file].names)
-    @tree.files[file].stamp.size > 0
-      and not names_in_kept.any(name => counts(name) and not @tree.holds(id, name))
-  })
-}
-
-// Returns false if the entry only has other names for the files in `kept` that aren't extra.
-pub fn Plan.is_separate_from(self, id: EntryId, kept: EntryId) -> Bool {
-  @has_own_file(id, kept, name => @roles[name] is not :extra(_))
 }
 
 pub fn Plan.record(edit self, relation: Relation, kept: EntryId, take extras: List<EntryId>) {
@@ -101,14 +89,6 @@ pub fn Plan.record(edit self, relation: Relation, kept: EntryId, take extras: Li
   }
 
   @choices.push(Choice { relation, kept, extras })
-}
-
-// Keeps one of these identical entries, and calls the others extra.
-pub fn Plan.keep_one(edit self, relation: Relation, copies: [EntryId]) {
-  if copies.size < 2 { return }
-  kept = @best_to_keep(copies)
-  extras = copies.filter(id => id != kept and @may_be_extra(id) and @is_separate_from(id, kept))
-  if not extras.is_empty() { @record(relation, kept, extras) }
 }
 
 // Returns the entry itself if it remains, or else the one that's kept in its place.
@@ -121,21 +101,20 @@ pub fn Plan.kept_for(self, id: EntryId) -> EntryId {
 // A folder can be found extra late, if it's a container with no more than its extra's contents or
 // was passed over. The folder that's kept in its place has all its contents, so an earlier finding
 // names that one instead. It also loses any extras inside that folder, which may leave it none.
-// Returns the extras that are then only hard links to their kept folder's files.
-pub fn Plan.revise_choices(edit self) -> List<EntryId> {
-  var linked = List<EntryId>()
+// Returns the positions of the choices that got another kept folder.
+pub fn Plan.revise_choices(edit self) -> List<Size> {
+  var redirected = List<Size>()
   for index in reverse 0..@choices.size {
     if @choices[index].relation is :near(_) { continue }
 
     extras = @choices[index].extras.filter(id => @roles[id] == :extra(index))
     if @roles[@choices[index].kept] is :extra(later) {
-      kept = @choices[later].kept
-      linked.extend(extras.filter(id => not @is_separate_from(id, kept)))
-      @choices[index] = Choice { relation: :contained, kept, extras }
+      @choices[index] = Choice { relation: :contained, kept: @choices[later].kept, extras }
+      redirected.push(index)
     } else {
       @choices[index].extras = extras
     }
   }
 
-  linked
+  redirected
 }

@@ -37,7 +37,7 @@ fn standings_after(
     if not listings.can_be_paired(id) { return Standing.free }
 
     is_settled_anew = below_kept.has(id) and not plan.is_in_near_folder(id)
-    standing = if is_settled_anew or plan.roles[id] is :extra(_) {
+    standing = if is_settled_anew or plan.is_extra(id) {
       standing_of(plan, id)
     } else {
       unpaired[id]

@@ -4,6 +4,7 @@ import ./findings { Choice, Finding }
 import ./ledger
 import ./likeness { Limit }
 import ./rounds
+import ./settling
 import ./sparing
 import ./tree { Tree }
 import ./wastes
@@ -15,11 +16,7 @@ fn choose(tree: Tree, contents: Contents, near_limit: Limit) -> List<Choice> {
   }
 
   var plan = rounds.plan_folders(tree, contents, near_limit)
-  for content, copies in contents.copies {
-    if contents.is_duplicated[content] {
-      plan.keep_one(:same_file, copies.filter(id => plan.remains(id)))
-    }
-  }
+  settling.settle_files(edit plan)
 
   // This comes last, so that a copy in a .git folder is never kept just because it has to stay.
   plan.choices.filter_map(choice => sparing.trim(tree, choice))

@@ -2,7 +2,9 @@
 // their hard links, which come last.
 import bitset { BitSet }
 import ./containers { Containers }
+import ./findings { Choice, Relation }
 import ./folders { Twins }
+import ./hard_links
 import ./plan { Plan }
 import ./tree { EntryId }
 
@@ -44,9 +46,8 @@ fn Settler.container_with_extras(self, containers: Containers, twins: Twins) -> 
         and not twins.overlap(@plan.tree, @plan.kept_for(id)))
   })
 
-  are_real_copies = twins.folders.all(
-    id => @plan.has_own_file(id, container, name => not twins.holds(@plan.tree, name))
-  )
+  are_real_copies =
+    twins.folders.all(id => hard_links.is_real_copy(@plan.tree, id, twins, container))
   if are_real_copies and not @is_outranked(container, twins) { container } else { none }
 }
 
@@ -60,17 +61,21 @@ fn Settler.can_stand_for(self, folder: EntryId, others: Twins) -> Bool {
   not is_circular and not @is_outranked(folder, others)
 }
 
-// Returns the twins that are more than other names for the container's files. Names in the other
-// twins don't count, since those go too.
+// Returns the twins that are more than other names for the container's files.
 fn Settler.separate_twins(self, removable: Twins, container: EntryId) -> List<EntryId> {
   twins = removable.filter(id => @times_linked[id] == 0)
-  twins.folders.filter(id => {
-    @plan.has_own_file(
-      id,
-      container,
-      name => @plan.roles[name] is not :extra(_) and not twins.holds(@plan.tree, name),
-    )
+  twins.folders.filter(id => hard_links.is_separate_with_twins(@plan, id, twins, container))
+}
+
+// Keeps one of these identical entries, and calls the others extra.
+fn keep_one(edit plan: Plan, relation: Relation, copies: [EntryId]) {
+  if copies.size < 2 { return }
+  kept = plan.best_to_keep(copies)
+  extras = copies.filter(id => {
+    id != kept and plan.may_be_extra(id) and hard_links.is_separate(plan, id, kept)
   })
+
+  if not extras.is_empty() { plan.record(relation, kept, extras) }
 }
 
 fn Settler.settle_folders(edit self, containers: Containers, all_twins: Twins) {
@@ -94,7 +99,7 @@ fn Settler.settle_folders(edit self, containers: Containers, all_twins: Twins) {
       and (not @plan.hollow.has(id) or (may_keep_hollow and @can_stand_for(id, removable)))
   })
 
-  @plan.keep_one(:same_folder, copies)
+  keep_one(edit @plan, :same_folder, copies)
 }
 
 // A file is stranded if it has a real copy that remains, and each of its own names is extra or in a
@@ -126,9 +131,9 @@ fn Settler.contain_late(edit self, containers: Containers, twins: Twins, shunned
   container =
     containers.find(twins, id => @plan.remains(id) and not shunned.has(id)) else return false
   extras = twins.folders.filter(folder => {
-    @plan.has_own_file(folder, container, name => not twins.holds(@plan.tree, name))
+    hard_links.is_real_copy(@plan.tree, folder, twins, container)
       or @plan.tree.children(folder).any(id => {
-        @plan.tree.file_with_bytes(id) is not none and @plan.is_separate_from(id, container)
+        @plan.tree.file_with_bytes(id) is not none and hard_links.is_separate(@plan, id, container)
       })
   })
 
@@ -172,13 +177,28 @@ pub fn settle(take start: Plan, containers: Containers, candidates: [Twins]) -> 
     for twins in candidates { settler.settle_folders(containers, twins) }
     while settler.settle_passed_over(containers) {}
 
-    linked = settler.plan.revise_choices()
+    redirected = settler.plan.revise_choices()
+    linked = redirected.flat_map(index => {
+      Choice { kept, extras, .. } = settler.plan.choices[index]
+      extras.filter(id => not hard_links.is_separate(settler.plan, id, kept))
+    })
+
     if linked.is_empty() { return take settler.plan }
     for folder in linked {
       times = times_linked[folder] + 1
       for edit below in times_linked[folder..start.tree.entries[folder].end] {
         below = max(below, times)
       }
+    }
+  }
+}
+
+// Settles the repeated files that the choices of folders have left.
+pub fn settle_files(edit plan: Plan) {
+  contents = plan.contents
+  for content, copies in contents.copies {
+    if contents.is_duplicated[content] {
+      keep_one(edit plan, :same_file, copies.filter(id => plan.remains(id)))
     }
   }
 }
