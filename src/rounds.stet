@@ -51,7 +51,7 @@ fn standings_after(
 pub fn plan_folders(tree: Tree, contents: Contents, near_limit: Limit) -> Plan {
   containers = Containers.new(tree, contents)
   candidates = folders.candidates(tree, contents)
-  var plan = settling.settle(Plan.new(tree, contents), containers, candidates)
+  var plan = settling.settle_folders(Plan.new(tree, contents), containers, candidates)
   if near_limit == 0 { return plan }
 
   listings = Listings.new(tree, contents, near_limit)
@@ -80,6 +80,6 @@ pub fn plan_folders(tree: Tree, contents: Contents, near_limit: Limit) -> Plan {
     tried.push(standings)
     plan = Plan.new(tree, contents)
     plan.record_near(listings, pairs)
-    plan = settling.settle(plan, containers, candidates)
+    plan = settling.settle_folders(plan, containers, candidates)
   }
 }
