@@ -119,9 +119,9 @@ pub spec fn match_by_path(tree: Tree, contents: Contents, finding: Finding, near
   finding.extras.size == near.matches.size and every at, found in near.matches {
     found.file == finding.extras[at]
       and contents.of_entry.get(found.file) is some(some(content))
-      and contents.of_entry.get(found.twin) is some(some(twin_content))
-      and content == twin_content
-      and have_one_path(tree, near.folder, found.file, finding.kept, found.twin)
+      and contents.of_entry.get(found.counterpart) is some(some(kept_content))
+      and content == kept_content
+      and have_one_path(tree, near.folder, found.file, finding.kept, found.counterpart)
   }
 }
 
@@ -274,8 +274,8 @@ fn is_matched_by_path(tree: Tree, contents: Contents, finding: Finding, near: Ne
 
   finding.extras == near.matches.map(found => found.file) and near.matches.all(found => {
     contents.of_entry[found.file] is not none
-      and contents.of_entry[found.file] == contents.of_entry[found.twin]
-      and is_at_same_path(tree, near.folder, found.file, finding.kept, found.twin)
+      and contents.of_entry[found.file] == contents.of_entry[found.counterpart]
+      and is_at_same_path(tree, near.folder, found.file, finding.kept, found.counterpart)
   })
 }
 

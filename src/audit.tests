@@ -109,8 +109,8 @@ test "a kept entry isn't extra in another finding, and a heading fits its entrie
   expect not accepts(words, [(:same_folder, each("a/x b/x", "a"))])
 }
 
-// Audits near findings. Each is the kept folder and the near one, and then `file:twin` for each
-// match, and the path of each unmatched file.
+// Audits near findings. Each is the kept folder and the near one, and then `file:counterpart` for
+// each match, and the path of each unmatched file.
 fn accepts_near(words: Str, said: [Str]) -> Bool {
   drive = tree_of(words)
   all_paths = List.filled_by(drive.entries.size, id => drive.path_below_top(id))
@@ -121,8 +121,8 @@ fn accepts_near(words: Str, said: [Str]) -> Bool {
 
     var near = Near { folder: ids[1][0] }
     for line in ids[2..] {
-      if line is [file, twin] {
-        near.matches.push(Match { file, twin })
+      if line is [file, counterpart] {
+        near.matches.push(Match { file, counterpart })
       } else {
         near.unmatched.push(Unmatched { file: line[0], difference: :only })
       }

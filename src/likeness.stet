@@ -163,10 +163,10 @@ pub fn Listings.unmatched_if_near(self, folder: EntryId, kept: EntryId) -> Size?
   var unmatched = 0, has_real_copy = false
   var first_match = @tree.entries[folder].end, last_match = folder
   is_allowed = @walk(folder, kept, (file, counterpart) => {
-    if counterpart is :same(twin) {
+    if counterpart is :same(other) {
       first_match = min(first_match, file)
       last_match = max(last_match, file)
-      has_real_copy = has_real_copy or @tree.file_with_bytes(file) != @tree.file_with_bytes(twin)
+      has_real_copy = has_real_copy or @tree.file_with_bytes(file) != @tree.file_with_bytes(other)
     } else {
       unmatched += 1
     }
@@ -199,7 +199,7 @@ pub fn Listings.newest_unmatched(self, folder: EntryId, other: EntryId) -> FileT
 // An unmatched file is `diff` if something was found at its path in the kept folder.
 pub type Difference = diff | only
 
-pub data Match { file: EntryId, twin: EntryId }
+pub data Match { file: EntryId, counterpart: EntryId }
 pub data Unmatched { file: EntryId, difference: Difference }
 
 // A near folder, and what the kept one has for each of its files.
@@ -213,7 +213,7 @@ pub fn Listings.compare(self, folder: EntryId, kept: EntryId) -> Near {
   var near = Near { folder }
   _ = @walk(folder, kept, (file, counterpart) => {
     match counterpart {
-      :same(twin) => near.matches.push(Match { file, twin })
+      :same(other) => near.matches.push(Match { file, counterpart: other })
       :different => near.unmatched.push(Unmatched { file, difference: :diff })
       :nothing => near.unmatched.push(Unmatched { file, difference: :only })
     }

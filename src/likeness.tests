@@ -73,7 +73,7 @@ test "unmatched files are in byte order of path, and are diff if anything is at 
   file_details.chmod("d/b/w", 0)
   (tree, contents) = scanned()
   near = Listings.new(tree, contents, default_limit).compare(id_of(tree, "a"), id_of(tree, "b"))
-  expect near.matches == [Match { file: id_of(tree, "a/p"), twin: id_of(tree, "b/p") }]
+  expect near.matches == [Match { file: id_of(tree, "a/p"), counterpart: id_of(tree, "b/p") }]
   expect near.unmatched.map(line => "{line.difference.name} {tree.path_below_top(line.file)}") == [
     "only a/s.txt", "diff a/s/x", "only a/t/x", "diff a/u", "diff a/v", "only a/w/x", "only a/z",
   ]

@@ -17,9 +17,12 @@ pub type Plan {
   pub readonly contents: read Contents,
   pub readonly roles: List<Role>,
   pub readonly choices: List<Choice> = [],
-  pinned: BitSet = BitSet.new(),                // the near pairs' folders, and those above them
-  pub readonly hollow: BitSet = BitSet.new(),   // the folders above a near one's matching files
-  pub readonly last_twins: List<EntryId> = [],  // for each such file, the last copy in its chain
+  // the folders of the near pairs, and those above them
+  pinned: BitSet = BitSet.new(),
+  // the folders above a near one's matching files
+  pub readonly hollow: BitSet = BitSet.new(),
+  // for each matching file, the copy that's left at the end of its chain of near pairs
+  pub readonly chain_ends: List<EntryId> = [],
 }
 
 pub fn Plan.new(tree: Tree, contents: Contents) -> Plan {
@@ -44,10 +47,10 @@ fn Plan.mark_kept(edit self, first: EntryId, end: EntryId) {
 // Makes the choices of near folders, which come before all the others.
 pub fn Plan.record_near(edit self, listings: Listings, pairs: [Pair]) {
   var unmatched = List<EntryId>()
-  @last_twins = List.filled_by(@tree.entries.size, id => id)
+  @chain_ends = List.filled_by(@tree.entries.size, id => id)
   for pair in pairs {
     near = listings.compare(pair.near, pair.kept)
-    for found in near.matches { @last_twins[found.file] = found.twin }
+    for found in near.matches { @chain_ends[found.file] = found.counterpart }
     for line in near.unmatched { unmatched.push(line.file) }
     extras = near.matches.map(found => found.file)
     @roles[pair.near..@tree.entries[pair.near].end].fill(:matched(@choices.size))
@@ -68,7 +71,7 @@ pub fn Plan.record_near(edit self, listings: Listings, pairs: [Pair]) {
   // Each pass doubles how much of a chain has been followed.
   var followed = 1
   while followed < pairs.size {
-    @last_twins = @last_twins.map(twin => @last_twins[twin])
+    @chain_ends = @chain_ends.map(end => @chain_ends[end])
     followed *= 2
   }
 }
@@ -93,7 +96,7 @@ pub fn Plan.record(edit self, relation: Relation, kept: EntryId, take extras: Li
 
 // Returns the entry itself if it remains, or else the one that's kept in its place.
 pub fn Plan.kept_for(self, id: EntryId) -> EntryId {
-  var at = if @roles[id] is :matched(_) { @last_twins[id] } else { id }
+  var at = if @roles[id] is :matched(_) { @chain_ends[id] } else { id }
   while @roles[at] is :extra(choice) { at = @choices[choice].kept }
   at
 }

@@ -55,7 +55,7 @@ fn container_with_extras(plan: Plan, containers: Containers, twins: Twins) -> En
 // one's subfolder can't if they're where its matches are kept.
 fn can_stand_for(plan: Plan, folder: EntryId, others: Twins) -> Bool {
   is_circular = plan.is_in_near_folder(folder)
-    and plan.last_twins[folder..plan.tree.entries[folder].end].any(
+    and plan.chain_ends[folder..plan.tree.entries[folder].end].any(
       id => others.holds(plan.tree, id)
     )
   not is_circular and not is_outranked(plan, folder, others)
