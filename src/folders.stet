@@ -75,16 +75,3 @@ pub fn candidates(tree: Tree, contents: Contents) -> List<Twins> {
 
   all
 }
-
-pub type KeepingOrder = (Bool, Int, Size, Size, EntryId)
-
-// Of identical copies, the least is kept. It's one in a folder that's already kept, if possible,
-// and then one whose removal would free the least, because its files have names outside the scan.
-pub fn keeping_order(tree: Tree, id: EntryId, is_kept: Bool) -> KeepingOrder {
-  linked_space = tree.entries[id..tree.entries[id].end].sum(entry => {
-    :file(file) = entry.kind else return 0
-    if tree.files[file].is_linked_outside() { tree.files[file].space } else { 0 }
-  })
-
-  (not is_kept, -linked_space, tree.entries[id].rank, tree.entries[id].depth, id)
-}

@@ -1,7 +1,7 @@
 // Decides which folders are reported as near, and which folder is kept for each. A kept folder can
 // be near another in turn, but that never leads back to where it began, so the last has the files.
 import bitset { BitSet }
-import ./folders { KeepingOrder }
+import ./keeping { Closeness, VersionMerit }
 import ./likeness { Listings }
 import ./neighbors { Neighbors }
 import ./tree { EntryId }
@@ -65,18 +65,8 @@ fn Pairer.add(edit self, near: EntryId, kept: EntryId) {
   @rely_on(kept)
 }
 
-// The folder for which this is least is better to keep. Its files are matched against `other`.
-fn Pairer.preference(
-  self,
-  folder: EntryId,
-  other: EntryId,
-) -> (Size, Bool, Int, Int, KeepingOrder) {
-  rank = @listings.tree.entries[folder].rank
-  order = folders.keeping_order(@listings.tree, folder, @standings[folder] is :kept)
-  match @listings.newest_unmatched(folder, other) {
-    some(time) => (rank, false, ~time.seconds, ~time.subsecond_nanos, order)
-    none => (rank, true, 0, 0, order)
-  }
+fn Pairer.merit(self, folder: EntryId, other: EntryId) -> VersionMerit {
+  VersionMerit.of(@listings, folder, other, is_kept: @standings[folder] is :kept)
 }
 
 fn Pairer.is_mutual(self, pair: Pair) -> Bool {
@@ -85,8 +75,7 @@ fn Pairer.is_mutual(self, pair: Pair) -> Bool {
 
 // Given that `folder` is near `kept`, returns false if that's mutual and it's the better to keep.
 fn Pairer.yields_to(self, folder: EntryId, kept: EntryId) -> Bool {
-  not @is_mutual(Pair { near: folder, kept })
-    or @preference(kept, folder) < @preference(folder, kept)
+  not @is_mutual(Pair { near: folder, kept }) or @merit(kept, folder) > @merit(folder, kept)
 }
 
 fn Pairer.is_inside_near(self, id: EntryId) -> Bool {
@@ -155,17 +144,18 @@ fn Pairer.best_kept(
   edit held_back: BitSet,
 ) -> EntryId? {
   near = @pairs[index].near
-  var found = List<((Size, Size), EntryId)>()
+  var found = List<(Closeness, EntryId)>()
   _ = neighbors.find(near, (other, unmatched) => {
-    found.push(((unmatched, @listings.tree.entries[other].rank), other))
+    found.push((Closeness.of(@listings.tree, other, unmatched), other))
     false
   })
 
   found.sort()
+  found.reverse()
   for tied in found.chunks_by(((closeness, _)) => closeness) {
     var ids = tied.map(((_, id)) => id)
     if ids.size > 1 {
-      ids = ids.map(id => (@preference(id, near), id)).sorted().map(((_, id)) => id)
+      ids = ids.map(id => (@merit(id, near), id)).sorted().reversed().map(((_, id)) => id)
     }
 
     for id in ids {

@@ -3,7 +3,7 @@
 import bitset { BitSet }
 import ./contents { Contents }
 import ./findings { Choice, Relation }
-import ./folders
+import ./keeping { CopyMerit }
 import ./likeness { Listings }
 import ./pairing { Pair }
 import ./tree { EntryId, Tree }
@@ -76,12 +76,15 @@ pub fn Plan.record_near(edit self, listings: Listings, pairs: [Pair]) {
   }
 }
 
-// A near folder's subfolder can't be extra, so to keep another copy leaves their files to be listed
-// singly. That isn't done just for that copy's depth or name.
-pub fn Plan.best_to_keep(self, entries: [EntryId]) -> EntryId {
-  entries.min_by(id => {
-    (not_kept, linked, rank, depth, _) = folders.keeping_order(@tree, id, @roles[id] is :kept)
-    (not @pinned.has(id), not_kept, linked, rank, not @is_in_near_folder(id), depth, id)
+pub fn Plan.best_to_keep(self, copies: [EntryId]) -> EntryId {
+  copies.max_by(id => {
+    CopyMerit.of(
+      @tree,
+      id,
+      is_kept: @roles[id] is :kept,
+      is_pinned: @pinned.has(id),
+      is_in_near_folder: @is_in_near_folder(id),
+    )
   }) else panic("a set of copies isn't empty")
 }
 
