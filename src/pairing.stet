@@ -1,12 +1,11 @@
 // Decides which folders are reported as near, and which folder is kept for each. A kept folder can
 // be near another in turn, but that never leads back to where it began, so the last has the files.
 import bitset { BitSet }
+import ./chains { Chains, Pair }
 import ./keeping { Closeness, VersionMerit }
 import ./likeness { Listings }
 import ./neighbors { Neighbors }
 import ./tree { EntryId }
-
-pub data Pair { near: EntryId, kept: EntryId }
 
 // What an earlier plan says of a folder, or of one above it.
 pub type Standing = free | kept | below_near | extra
@@ -16,53 +15,9 @@ type Progress = waiting | started | done
 type Pairer {
   listings: read Listings,
   standings: [Standing],
-  pairs: List<Pair> = [],
-  pair_of: List<Size?>,  // for each entry, the pair whose near folder has it
-  pairs_below: Map<EntryId, List<Size>> = Map(),  // by each folder that's above their near ones
-  relied_on: BitSet = BitSet.new(),  // all that has overlapped a pair's kept folder
+  chains: Chains,
   blocked: BitSet = BitSet.new(),  // the folders that weren't kept for one because they led back
-  stuck: BitSet = BitSet.new(),  // the folders that they weren't kept for
-}
-
-// Returns true if the pair would close a circle with the pairs so far. From a pair whose kept
-// folder is in another's near one, it goes on to that only if `may_follow` says so.
-fn Pairer.closes_circle(self, first: Pair, may_follow: fn(Pair, Pair) -> Bool) -> Bool {
-  if not @relied_on.has(first.near) { return false }
-
-  var waiting: List<Pair> = [first], opened = Set<EntryId>()
-  while waiting.pop() is some(at) {
-    if @listings.tree.overlap(at.kept, first.near) { return true }
-    if @pair_of[at.kept] is some(pair) {
-      if may_follow(at, @pairs[pair]) { waiting.push(@pairs[pair]) }
-    } else if @pairs_below.get(at.kept) is some(below) and opened.add(at.kept) {
-      for pair in below { waiting.push(@pairs[pair]) }
-    }
-  }
-
-  false
-}
-
-// Returns true if the files in `kept` might, by the pairs so far, have their copies in `folder`.
-fn Pairer.leads_back(self, kept: EntryId, folder: EntryId) -> Bool {
-  @closes_circle(Pair { near: folder, kept }, (_, _) => true)
-}
-
-// Returns true if the folder is near, or is inside or above one that is.
-fn Pairer.is_paired(self, folder: EntryId) -> Bool {
-  @pair_of[folder] is not none or @pairs_below.has(folder)
-}
-
-fn Pairer.rely_on(edit self, kept: EntryId) {
-  _ = @relied_on.add_range(kept, @listings.tree.entries[kept].end)
-  for above in @listings.tree.ancestors(kept) { @relied_on.add(above) }
-}
-
-fn Pairer.add(edit self, near: EntryId, kept: EntryId) {
-  tree = @listings.tree
-  @pair_of[near..tree.entries[near].end].fill(@pairs.size)
-  for above in tree.ancestors(near) { @pairs_below.get_or_insert(above, []).push(@pairs.size) }
-  @pairs.push(Pair { near, kept })
-  @rely_on(kept)
+  stuck: BitSet = BitSet.new(),    // the folders that they weren't kept for
 }
 
 fn Pairer.merit(self, folder: EntryId, other: EntryId) -> VersionMerit {
@@ -76,10 +31,6 @@ fn Pairer.is_mutual(self, pair: Pair) -> Bool {
 // Given that `folder` is near `kept`, returns false if that's mutual and it's the better to keep.
 fn Pairer.yields_to(self, folder: EntryId, kept: EntryId) -> Bool {
   not @is_mutual(Pair { near: folder, kept }) or @merit(kept, folder) > @merit(folder, kept)
-}
-
-fn Pairer.is_inside_near(self, id: EntryId) -> Bool {
-  @pair_of[id] is some(pair) and @pairs[pair].near != id
 }
 
 // Returns a search among the folders that aren't extra, and that `is_wanted` accepts.
@@ -104,12 +55,15 @@ fn Pairer.pair_up(edit self, listings: Listings, is_first: Bool) {
     if progress[id] is :waiting { stack.push(id) }
     while stack.last() is some(folder) {
       progress[folder] = :started
-      found = if @is_paired(folder) or @standings[folder] is :extra {
+      found = if @chains.overlaps_near(folder) or @standings[folder] is :extra {
         none
       } else {
         neighbors.find(folder, (other, _) => {
-          if (is_first and @is_inside_near(other)) or not @yields_to(folder, other) { return false }
-          if not @leads_back(other, folder) { return true }
+          if (is_first and @chains.is_inside_near(other)) or not @yields_to(folder, other) {
+            return false
+          }
+
+          if not @chains.leads_back(other, folder) { return true }
           @blocked.add(other)
           @stuck.add(folder)
           false
@@ -126,7 +80,7 @@ fn Pairer.pair_up(edit self, listings: Listings, is_first: Bool) {
           continue
         }
 
-        @add(folder, kept)
+        @chains.add(Pair { near: folder, kept })
       }
 
       progress[folder] = :done
@@ -143,7 +97,7 @@ fn Pairer.best_kept(
   index: Size,
   edit held_back: BitSet,
 ) -> EntryId? {
-  near = @pairs[index].near
+  near = @chains.pairs[index].near
   var found = List<(Closeness, EntryId)>()
   _ = neighbors.find(near, (other, unmatched) => {
     found.push((Closeness.of(@listings.tree, other, unmatched), other))
@@ -159,9 +113,9 @@ fn Pairer.best_kept(
     }
 
     for id in ids {
-      if @pairs[index].kept == id { return id }
+      if @chains.pairs[index].kept == id { return id }
       if not @yields_to(near, id) { continue }
-      if not @leads_back(id, near) { return id }
+      if not @chains.leads_back(id, near) { return id }
       held_back.add(index)
     }
   }
@@ -171,17 +125,19 @@ fn Pairer.best_kept(
 
 // Once it's known which folders are near, gives each the best folder to keep.
 fn Pairer.improve(edit self, listings: Listings) {
-  var among_whole = @neighbors(listings, id => @pair_of[id] is none)
-  var among_near = @neighbors(listings, id => @pair_of[id] is not none)
-  var waiting = List<Size>.filled_by(@pairs.size, index => index)
+  var among_whole = @neighbors(listings, id => @chains.is_whole(id))
+  var among_near = @neighbors(listings, id => not @chains.is_whole(id))
+  var waiting = List<Size>.filled_by(@chains.pairs.size, index => index)
   loop {
     var held_back = BitSet.new(), has_changed = false
     for index in waiting {
       kept = @best_kept(edit among_whole, index, edit held_back)
         else @best_kept(edit among_near, index, edit held_back)
         else panic("the first kept folder still will do")
-      if replace(edit @pairs[index].kept, kept) != kept { has_changed = true }
-      @rely_on(kept)
+      if @chains.pairs[index].kept != kept {
+        @chains.set_kept(index, kept)
+        has_changed = true
+      }
     }
 
     // A folder that led back may not do so now. Each change is for the better, so this ends.
@@ -195,12 +151,12 @@ fn Pairer.improve(edit self, listings: Listings) {
 // other, and its own kept folder isn't near that one in turn.
 fn Pairer.in_way_of(self, wanted: Pair, given_up: Set<Pair>) -> List<Pair> {
   var in_way = List<Pair>()
-  stays_closed = @closes_circle(wanted, (last, next) => {
+  stays_closed = @chains.closes_circle(wanted, (last, next) => {
     gives_way = last.kept == next.near
       and not given_up.has(next)
       and @is_mutual(last)
       and not @is_mutual(next)
-      and @leads_back(next.kept, wanted.near)
+      and @chains.leads_back(next.kept, wanted.near)
     if gives_way { in_way.push(next) }
     not gives_way
   })
@@ -214,7 +170,7 @@ fn Pairer.exchanges(self, listings: Listings, given_up: Set<Pair>) -> (List<Pair
   var wanted = List<Pair>(), unwanted = Set<Pair>()
   var neighbors = @neighbors(listings, id => @blocked.has(id))
   for near in @stuck.list() {
-    if @pair_of[near] is not none { continue }
+    if not @chains.is_whole(near) { continue }
     _ = neighbors.find(near, (kept, _) => {
       in_way = @in_way_of(Pair { near, kept }, given_up)
       if in_way.is_empty() or not @yields_to(near, kept) { return false }
@@ -230,17 +186,17 @@ fn Pairer.exchanges(self, listings: Listings, given_up: Set<Pair>) -> (List<Pair
 // Starts from those of these pairs that fit together, and adds all that it can.
 fn Pairer.complete(edit self, listings: Listings, start: [Pair]) {
   for pair in start {
-    if not @is_paired(pair.near) and not @leads_back(pair.kept, pair.near) {
-      @add(pair.near, pair.kept)
+    if not @chains.overlaps_near(pair.near) and not @chains.leads_back(pair.kept, pair.near) {
+      @chains.add(pair)
     }
   }
 
   var improved = 0
   for is_first in [true, false] {
     @pair_up(listings, is_first)
-    if @pairs.size == improved { break }
+    if @chains.pairs.size == improved { break }
     @improve(listings)
-    improved = @pairs.size
+    improved = @chains.pairs.size
   }
 }
 
@@ -249,13 +205,13 @@ pub fn choose(listings: Listings, standings: [Standing]) -> List<Pair> {
   // A pair gives way only once, so this ends.
   var start = List<Pair>(), given_up = Set<Pair>()
   loop {
-    var pairer = Pairer { listings, standings, pair_of: List.filled(standings.size, none) }
+    var pairer = Pairer { listings, standings, chains: Chains.new(listings.tree) }
     pairer.complete(listings, start)
     (wanted, unwanted) = pairer.exchanges(listings, given_up)
-    if wanted.is_empty() { return take pairer.pairs }
+    if wanted.is_empty() { return pairer.chains.pairs }
 
     // The wanted pairs come first, to outrank any that their subfolders got meanwhile.
-    start = wanted + pairer.pairs.filter(pair => not unwanted.has(pair))
+    start = wanted + pairer.chains.pairs.filter(pair => not unwanted.has(pair))
     given_up.add_all(unwanted)
   }
 }

@@ -1,11 +1,11 @@
 // The choices so far of what's extra and what's kept, and the role that they give each entry.
 // What's extra isn't named in any later choice.
 import bitset { BitSet }
+import ./chains { Pair }
 import ./contents { Contents }
 import ./findings { Choice, Relation }
 import ./keeping { CopyMerit }
 import ./likeness { Listings }
-import ./pairing { Pair }
 import ./tree { EntryId, Tree }
 
 // What the choices so far say of an entry, or of a folder above it. In a near folder, all is

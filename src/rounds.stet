@@ -2,11 +2,12 @@
 // Each depends on the other. An extra folder is in no near pair, but a pair outranks the findings
 // between its subfolders, which can then be in pairs of their own.
 import bitset { BitSet }
+import ./chains { Pair }
 import ./containers { Containers }
 import ./contents { Contents }
 import ./folders
 import ./likeness { Limit, Listings }
-import ./pairing { Pair, Standing }
+import ./pairing { Standing }
 import ./plan { Plan }
 import ./settling
 import ./tree { EntryId, Tree }
