@@ -8,8 +8,18 @@ const many_copies = 32
 // A few of a folder's files, of which any folder that it's near has to match one.
 data Probes { files: List<EntryId>, need_real_copy: Bool = false }
 
-// A folder that has a match for a probe, and that match's file, or 0 if it has no bytes.
-type Place = (FileId, EntryId)
+// A folder that has a match for a probe, and that match's file if it has bytes.
+data Place { folder: EntryId, file: FileId? }
+
+// The order of one probe's places, of which either all have a file or none does. It brings together
+// the folders that have hard links to one file.
+fn Place.precedes(self, other: Place) -> Bool {
+  if @file is some(file) and other.file is some(other_file) and file != other_file {
+    file < other_file
+  } else {
+    @folder < other.folder
+  }
+}
 
 pub type Neighbors {
   listings: read Listings,
@@ -91,19 +101,38 @@ fn Neighbors.places_of(self, label: Label, names: [NameId]) -> List<Place> {
       folder = try tree.entries[folder].parent
     }
 
-    if @is_wanted[folder] { some((tree.file_with_bytes(holder) else 0, folder)) } else { none }
+    if @is_wanted[folder] {
+      some(Place { folder, file: tree.file_with_bytes(holder) })
+    } else {
+      none
+    }
   })
 
-  places.sort()
+  places.sort_with((one, other) => one.precedes(other))
   places
+}
+
+// Returns the places that come before the searching folder's own, and the rest. If a real copy is
+// needed, both leave out those that only have another name for its file.
+fn split_around(places: [Place], own: Place, need_real_copy: Bool) -> ([Place], [Place]) {
+  at = places.partition_point(place => place.precedes(own))
+  (before, after) = (places[..at], places[at..])
+  if not need_real_copy { return (before, after) }
+
+  first_link = before.partition_point(place => place.file != own.file)
+  link_count = after.partition_point(place => place.file == own.file)
+  (before[..first_link], after[link_count..])
 }
 
 // Goes backward through `before` and forward through `after`, by turns. From a version in a long
 // row of them, that soon reaches a better one, however they're ordered.
 fn first_outward(before: [Place], after: [Place], accepts: fn(EntryId) -> Bool) -> EntryId? {
   for step in 0..max(before.size, after.size) {
-    if before.get(before.size - 1 - step) is some((_, folder)) and accepts(folder) { return folder }
-    if after.get(step) is some((_, folder)) and accepts(folder) { return folder }
+    if before.get(before.size - 1 - step) is some(place) and accepts(place.folder) {
+      return place.folder
+    }
+
+    if after.get(step) is some(place) and accepts(place.folder) { return place.folder }
   }
 
   none
@@ -123,15 +152,8 @@ pub fn Neighbors.find(edit self, folder: EntryId, accepts: fn(EntryId, Size) -> 
     if not @places.has(key) { @places[key] = @places_of(label, key.1) }
 
     places = @places.get(key) else panic("they were just added")
-    file = listings.tree.file_with_bytes(probe) else 0
-    (low, high) = if probes.need_real_copy {
-      ((file, 0), (file + 1, 0))
-    } else {
-      ((file, folder), (file, folder))
-    }
-
-    before = places[..places.partition_point(place => place < low)]
-    after = places[places.partition_point(place => place < high)..]
+    own = Place { folder, file: listings.tree.file_with_bytes(probe) }
+    (before, after) = split_around(places, own, probes.need_real_copy)
     found = first_outward(before, after, other => {
       replace(edit @last_tried[other], @searches) != @searches
         and listings.unmatched_if_near(folder, other) is some(unmatched)

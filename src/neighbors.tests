@@ -52,3 +52,11 @@ test "a wrapper is near just the one that has a match outside the subfolder" {
   make("a/x c/x")
   expect check_searches() == 4 * 3 + 2
 }
+
+test "a search starts at its own place, and skips its hard links only if it needs a real copy" {
+  files: List<FileId> = [0, 0, 1, 1, 1, 2]
+  places = List.filled_by(files.size, folder => Place { folder, file: files[folder] })
+  expect split_around(places, places[3], false) == (places[..3], places[3..])
+  expect split_around(places, places[3], true) == (places[..2], places[5..])
+  expect split_around(places, places[1], true) == (places[..0], places[2..])
+}
