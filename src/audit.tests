@@ -8,7 +8,7 @@ fn two_copies() -> Tree {
   time = FileTime.from_seconds(0)
   stamp = Stamp { device: 0, inode: 0, size: 0, modified: time, changed: time }
   var drive = Tree.new()
-  top = drive.add(none, "top", :folder(stamp))
+  top = drive.add_top("top", stamp)
   for name in ["a", "b"] {
     folder = drive.add(top, name, :folder(stamp))
     _ = drive.add(folder, "link", :link(['x'], time))
@@ -39,11 +39,13 @@ test "a copy may not go if it, or the only other copy, has a problem" {
 fn tree_of(words: Str) -> Tree {
   time = FileTime.from_seconds(0)
   stamp = Stamp { device: 0, inode: 0, size: 0, modified: time, changed: time }
-  var drive = Tree.new(), open = List<EntryId>()
-  for word in "top( {words} )".words() {
-    parent = open.last()
+  var drive = Tree.new()
+  var open: List<EntryId> = [drive.add_top("top", stamp)]
+  for word in "{words} )".words() {
+    parent = open.last() else panic("the brackets match")
     if word == ")" {
-      drive.close(open.pop() else panic("the brackets match"))
+      drive.close(parent)
+      _ = open.pop()
     } else if word.strip_suffix("(") is some(name) {
       open.push(drive.add(parent, name, :folder(stamp)))
     } else if word.cut('=') is (name, some(target)) {

@@ -191,11 +191,11 @@ test "contained folders are listed with the identical ones, by their waste" with
   })
 }
 
-// Runs the tool on d, and makes the change before each of its file operations in turn.
-fn run_with_change(last_operation: Int, change: concurrent fn()) -> CommandResult {
+// Runs the command, and makes the change before each of its file operations in turn.
+fn run_with_change(command: Str, last_operation: Int, change: concurrent fn()) -> CommandResult {
   operation = each(1..=last_operation)
   (result, changed) =
-    sim.pause_at_file_operation(operation, 1m, () => run_command("d"), _ => change())
+    sim.pause_at_file_operation(operation, 1m, () => run_command(command), _ => change())
   if operation == last_operation { expect changed is none }  // So no operation was left out.
   result
 }
@@ -205,7 +205,7 @@ test "files that trade their contents at any point of a run aren't duplicates" w
   one = "x".repeat(5000) + "1" + "x".repeat(15_000)
   two = one.replace("1", "2")
   with_files([("d/a/x", one), ("d/b/x", two)], () => {
-    result = run_with_change(90, () => on_host(() => {
+    result = run_with_change("d", 90, () => on_host(() => {
       io.open_to_write("d/a/x").write_at(0, two)
       io.open_to_write("d/b/x").write_at(0, one)
     }))
@@ -224,7 +224,8 @@ test "a folder's only copy of a file isn't missed if it moves during a run" with
   ]
 
   with_files(files, () => {
-    result = run_with_change(110, () => on_host(() => io.rename("d/b/last/only", "d/b/first/only")))
+    result =
+      run_with_change("d", 110, () => on_host(() => io.rename("d/b/last/only", "d/b/first/only")))
     expect result.stdout.contains("Scanned") and not result.stdout.contains("extra  d/b\n")
   })
 }
@@ -905,6 +906,18 @@ test "a named link stays in a kept, near or longer path" with scenarios {
       ("--near 0 f/archive latest f/v2", "  keep   f/archive/docs\n  extra  latest/docs\n"),
     )
     expect run_command(command).stdout.contains(lines)
+  })
+}
+
+test "a named link's old folder isn't the extra if the link changes during a run" with scenarios {
+  with_files([("archive/x", "1"), ("v2/x", "2"), ("v3/x", "1")], () => {
+    on_host(() => file_details.make_symlink("v2", "latest"))
+    result = run_with_change("archive latest", 90, () => on_host(() => {
+      file_details.make_symlink("v3", "next")
+      io.Folder.open_to_edit(".").rename("next", "latest")
+    }))
+
+    expect result.stdout.contains("Scanned") and not result.stdout.contains("/v2")
   })
 }
 

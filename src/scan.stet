@@ -3,8 +3,8 @@
 import file_details
 import io
 import unix { Metadata }
-import ./git
-import ./tree { EntryId, FileId, Kind, Problem, Stamp, Tree }
+import ./named { NamedFolders }
+import ./tree { EntryId, FileId, Identity, Kind, Problem, Stamp, Tree }
 
 // A folder that the user named, and the one that its path led to at the scan.
 data Top { path: Path, folder: io.Folder }
@@ -92,23 +92,21 @@ pub fn Drive.reopen_folder(self, id: EntryId) -> io.Folder {
 type Sightings { device: Int, names: Int = 0 }
 
 type Scanner {
+  named: read NamedFolders,
   tree: Tree = Tree.new(),
   // Hard links share a stamp. The inode alone won't do, as some network disks repeat its number.
   file_ids: Map<Stamp, FileId> = Map(),
   sightings: Map<Stamp, Sightings> = Map(),  // by stamp, with 0 for its device
-  seen_folders: Set<(Int, Int)> = Set(),     // by device and inode
-  ranks: Map<(Int, Int), Size> = Map(),      // where each named folder first is on the command line
+  seen_folders: Set<Identity> = Set(),
 }
 
-fn Scanner.has_seen(self, folder: Stamp) -> Bool {
-  @seen_folders.has((folder.device, folder.inode))
-}
+fn Scanner.has_seen(self, folder: Stamp) -> Bool { @seen_folders.has(folder.identity()) }
 
 // An entry has its parent's rank, unless it's a folder that was named earlier.
 fn Scanner.rank_of(self, parent: EntryId, kind: Kind) -> Size {
   above = @tree.entries[parent].rank
   :folder(stamp) = kind else return above
-  min(above, @ranks.get((stamp.device, stamp.inode)) else above)
+  min(above, @named.first_rank(stamp.identity()) else above)
 }
 
 fn Scanner.file_id(edit self, metadata: Metadata) -> FileId {
@@ -155,7 +153,7 @@ fn Scanner.add(edit self, parent: EntryId, listed: Listed) -> EntryId {
 type Visit { folder: EntryId, rest: List<Listed> }
 
 fn Scanner.enter(edit self, top: io.Folder, folder: EntryId, stamp: Stamp) -> Visit {
-  @seen_folders.add((stamp.device, stamp.inode))
+  @seen_folders.add(stamp.identity())
   var rest = with_folder(top, @tree.path_below_top(folder), list) catch e {
     @tree.flag(folder, Problem.of(e.reason))
     []
@@ -187,47 +185,24 @@ fn Scanner.walk(edit self, top: io.Folder, top_id: EntryId, top_stamp: Stamp) {
   }
 }
 
-// Returns the folders' positions. Each comes after those that hold it, to be scanned as their part.
-fn outermost_first(paths: [Path]) -> List<Size> {
-  real_paths = paths.map(path => "{io.real_path(path).trim_suffix("/")}/")
-  var order = List<Size>.filled_by(paths.size, index => index)
-  order.sort_by(index => real_paths.count(outer => {
-    real_paths[index] != outer and real_paths[index].starts_with(outer)
-  }))
-
-  order
-}
-
-// A final slash is ignored.
-fn is_link(path: Path) -> Bool { file_details.metadata(path, false)?.kind == :link }
-
 // Fails only if one of `paths` can't be opened. A problem below them is recorded in the tree.
 pub fn scan(paths: [Path]) -> Drive {
-  var scanner = Scanner {}, tops = Map<EntryId, Top>()
-  var own_paths = Map<(Int, Int), Text>()  // for each named folder, its first name that's no link
-  for rank, path in paths {
-    folder = file_details.metadata_of(io.Folder.open_to_read(path))
-    _ = scanner.ranks.get_or_insert((folder.device, folder.inode), rank)
-    if not is_link(path) {
-      _ = own_paths.get_or_insert((folder.device, folder.inode), path.display())
-    }
-  }
+  all = NamedFolders.of(paths)
+  var scanner = Scanner { named: all }, tops = Map<EntryId, Top>()
+  for planned in all.outermost_first {
+    // The scan of the earlier folders can take hours, so go by where the path leads now.
+    (top, folder) = named.open(planned.path, planned.rank)
+    if scanner.has_seen(top.stamp) { continue }
 
-  for rank in outermost_first(paths) {
-    path = paths[rank]
-    top = io.Folder.open_to_read(path)
-    stamp = Stamp.of(file_details.metadata_of(top))
-    if scanner.has_seen(stamp) { continue }
-
-    real_path = io.real_path(path)
-    git_place = git.Place.of_named(path.display(), real_path)
-    id = scanner.tree.add(none, path.display(), :folder(stamp), rank, git_place)
-    if is_link(path) {
-      scanner.tree.set_own_path(id, own_paths.get((stamp.device, stamp.inode)) else real_path)
-    }
-
-    scanner.walk(top, id, stamp)
-    tops[id] = Top { path, folder: top }
+    id = scanner.tree.add_top(
+      top.path.display(),
+      top.stamp,
+      top.rank,
+      top.git_place(),
+      all.own_path(top),
+    )
+    scanner.walk(folder, id, top.stamp)
+    tops[id] = Top { path: top.path, folder }
   }
 
   Drive { tree: take scanner.tree, tops }

@@ -8,8 +8,9 @@ test "a folder that was seen under another name, as a bind mount is, isn't enter
   mounted = file_details.metadata_of(top.subfolder("mounted"))
   stamp = Stamp.of(file_details.metadata_of(top))
 
-  var scanner = Scanner { seen_folders: Set.of([(mounted.device, mounted.inode)]) }
-  id = scanner.tree.add(none, "d", :folder(stamp))
+  all = NamedFolders.of(["d"])
+  var scanner = Scanner { named: all, seen_folders: Set.of([Stamp.of(mounted).identity()]) }
+  id = scanner.tree.add_top("d", stamp)
   scanner.walk(top, id, stamp)
   expect scanner.tree.entries.map(entry => entry.problem) == [none, :scanned_already]
 }
@@ -17,7 +18,8 @@ test "a folder that was seen under another name, as a bind mount is, isn't enter
 test "folders on two disks can have the same inode number" {
   io.make_folders("d")
   stamp = Stamp.of(file_details.metadata_of(io.Folder.open_to_read("d")))
-  scanner = Scanner { seen_folders: Set.of([(stamp.device, stamp.inode)]) }
+  all = NamedFolders.of(["d"])
+  scanner = Scanner { named: all, seen_folders: Set.of([stamp.identity()]) }
   expect scanner.has_seen(stamp)
     and not scanner.has_seen(Stamp { ..stamp, device: stamp.device + 1 })
 }

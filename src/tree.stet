@@ -26,6 +26,11 @@ pub fn Stamp.of(metadata: Metadata) -> Stamp {
   }
 }
 
+// Identifies a file or a folder, whatever its version and whichever name it's reached by.
+pub data Identity { device: Int, inode: Int }
+
+pub fn Stamp.identity(self) -> Identity { Identity { device: @device, inode: @inode } }
+
 // Why an entry's contents aren't known.
 pub type Problem = unreadable(FsError) | changed | other_file_system | scanned_already | second_view
 
@@ -108,21 +113,45 @@ pub fn Tree.new() -> Tree { Tree { entries: [], files: [] } }
 // Adds a file that has no names yet.
 pub fn Tree.add_file(edit self, metadata: Metadata) { @files.push(File.of(metadata)) }
 
-// Adds an entry. If it's a folder, add all that's below it next, and then `close` it.
+// Adds a folder from the command line, which has an `own_path` if its name is a link. Add all
+// that's below it next, and then `close` it.
+pub fn Tree.add_top(
+  edit self,
+  take name: Text,
+  stamp: Stamp,
+  rank: Size = 0,
+  git_place: git.Place = :outside,
+  own_path: Text? = none,
+) -> EntryId {
+  id = @entries.size
+  if own_path is some(path) { @own_paths[id] = path }
+  @entries.push(Entry {
+    name,
+    parent: none,
+    top: id,
+    rank,
+    depth: 0,
+    end: id + 1,
+    kind: :folder(stamp),
+    problem: none,
+    git_place,
+  })
+
+  id
+}
+
+// Adds an entry to a folder. If it's a folder too, add all that's below it next, and then `close`
+// it.
 pub fn Tree.add(
   edit self,
-  parent: EntryId?,
+  parent: EntryId,
   take name: Text,
   take kind: Kind,
   rank: Size = 0,
-  top_place: git.Place = :outside,
 ) -> EntryId {
   id = @entries.size
-  (top, depth, git_place) = if parent is some(above) {
-    (@entries[above].top, @entries[above].depth + 1, @entries[above].git_place.below(name))
-  } else {
-    (id, 0, top_place)
-  }
+  above = @entries[parent]
+  (top, depth, git_place) = (above.top, above.depth + 1, above.git_place.below(name))
 
   var problem: Problem? = none
   if kind is :file(file) {
@@ -133,8 +162,6 @@ pub fn Tree.add(
   @entries.push(Entry { name, parent, top, rank, depth, end: id + 1, kind, problem, git_place })
   id
 }
-
-pub fn Tree.set_own_path(edit self, top: EntryId, take path: Text) { @own_paths[top] = path }
 
 pub fn Tree.close(edit self, folder: EntryId) { @entries[folder].end = @entries.size }
 

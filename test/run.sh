@@ -74,6 +74,13 @@ Scanned 2 files in 62 folders: 4 B wasted in 1 finding.
 END
 done
 
+# A named folder that's inside another doesn't use up an open file.
+mkdir -p many/{1..300}
+(
+  ulimit -n 128
+  expect_report 0 many/* many <<< 'Scanned 0 files in 301 folders: no duplicates.'
+)
+
 code=0
 "$PROGRAM" odd > /dev/full 2> err || code=$?
 [ "$code" = 3 ]
