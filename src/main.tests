@@ -5,8 +5,10 @@ import sim
 import system { FileTime }
 import server/scenarios { CommandResult, main_host, run_command, start_command }
 
-fn with_files(files: [(Str, [u8])], scene: fn()) {
-  scenarios.run(main, autostart: false, files: files, scene)
+// Runs the scene on a machine that has these files, each of which is a path and its text.
+fn with_files(files: [(Text, Text)], scene: fn()) {
+  as_bytes = files.map(((path, text)) => (path[..], text.bytes[..]))
+  scenarios.run(main, autostart: false, files: as_bytes, scene)
 }
 
 fn on_host(change: fn()) { main_host().run_function(change) }
@@ -69,7 +71,7 @@ test "a reader that goes away ends the tool with 141" with scenarios {
 }
 
 test "repeated files are listed, the largest waste first" with scenarios {
-  files: List<(Str, [u8])> = [
+  files: List<(Text, Text)> = [
     ("d/a", "four"),
     ("d/b", "four"),
     ("d/c", "five"),
@@ -129,7 +131,7 @@ test "a file with a name outside the scan is kept, and is never waste" with scen
 }
 
 test "identical folders come before a larger file, and what's in them isn't listed" with scenarios {
-  files: List<(Str, [u8])> = [
+  files: List<(Text, Text)> = [
     ("d/a/x", "1"),
     ("d/a/s/y", "22"),
     ("d/b/x", "1"),
@@ -157,7 +159,7 @@ test "identical folders come before a larger file, and what's in them isn't list
 }
 
 test "contained folders are listed with the identical ones, by their waste" with scenarios {
-  files: List<(Str, [u8])> = [
+  files: List<(Text, Text)> = [
     ("d/all/x", "1"),
     ("d/all/y", "333"),
     ("d/all/z", "55555"),
@@ -216,7 +218,7 @@ test "files that trade their contents at any point of a run aren't duplicates" w
 }
 
 test "a folder's only copy of a file isn't missed if it moves during a run" with scenarios {
-  files: List<(Str, [u8])> = [
+  files: List<(Text, Text)> = [
     ("d/a/x", "1"),
     ("d/a/own", "22"),
     ("d/b/first/x", "1"),
@@ -254,18 +256,20 @@ fn project(folder: Str, more: [(Str, Str)]) -> List<(Text, Text)> {
   lines_in(folder, usual) + lines_in(folder, more)
 }
 
+// Returns files in this folder, each of which has one line.
 fn lines_in(folder: Str, files: [(Str, Str)]) -> List<(Text, Text)> {
   files.map(((path, line)) => ("{folder}/{path}", "{line}\n"))
 }
 
-fn photos_in(folder: Str) -> List<(Text, Text)> {
-  List.filled_by(4, n => ("{folder}/photos/p{n + 1}", "{n + 1}".repeat(11 + n) + "\n"))
-}
+const four_photos: List<(Str, Str)> = [
+  ("photos/p1", "11111111111"),
+  ("photos/p2", "222222222222"),
+  ("photos/p3", "3333333333333"),
+  ("photos/p4", "44444444444444"),
+]
 
 fn expect_report(files: [(Text, Text)], command: Str, stdout: Str) {
-  with_files(files.map(((path, text)) => (path[..], text.bytes[..])), () => {
-    expect run_command(command) == CommandResult { stdout }
-  })
+  with_files(files, () => { expect run_command(command) == CommandResult { stdout } })
 }
 
 fn work_and_old() -> List<(Text, Text)> {
@@ -314,8 +318,8 @@ test "--near 0 reports no near folders" with scenarios {
 fn job_and_copy() -> List<(Text, Text)> {
   project("d/job", [("docs/plan", "plan two"), ("new1", "n1"), ("new2", "n2")])
     + project("d/Copy of job", [("docs/plan", "plan one"), ("todo", "call")])
-    + photos_in("d/job")
-    + photos_in("d/Copy of job")
+    + lines_in("d/job", four_photos)
+    + lines_in("d/Copy of job", four_photos)
     + lines_in("d", [("todo", "call")])
 }
 
@@ -379,8 +383,8 @@ test "three matches are too few, and matches in one subfolder are its own" with 
   three: List<(Str, Str)> = [("a", "alpha"), ("b", "bravo!"), ("c", "charlie")]
   files = lines_in("d/m", three + [("plan", "plan one")])
     + lines_in("d/n", three + [("plan", "plan two")])
-    + photos_in("d/x")
-    + photos_in("d/y")
+    + lines_in("d/x", four_photos)
+    + lines_in("d/y", four_photos)
     + lines_in("d", [("x/own", "x"), ("y/own", "y")])
   expect_report(
     files,
@@ -730,7 +734,7 @@ test "nothing in a second clone's .git is extra or near, but .github is ordinary
 }
 
 test "a .git folder is noticed if it's named, or if what's named is in it" with scenarios {
-  with_files(pushed("g").map(((path, text)) => (path[..], text.bytes[..])), () => {
+  with_files(pushed("g"), () => {
     on_host(() => {
       file_details.make_symlink("g/.git", "whole")
       file_details.make_symlink("g/.git/refs", "part")
@@ -766,7 +770,7 @@ fn work_and_backup() -> List<(Text, Text)> {
 
 test "work that's named first or is newer is kept, though it's near its backup's parent"
     with scenarios {
-  with_files(work_and_backup().map(((path, text)) => (path[..], text.bytes[..])), () => {
+  with_files(work_and_backup(), () => {
     // The simulated machine has a folder of its own, which `.` counts.
     (command, above, folders, newer): (Str, Str, Int, Path) =
       each(("work old", "", 3, "old/backup/plan"), (".", "./", 5, "work/plan"))
@@ -806,7 +810,7 @@ fn expect_with_snapshot(
   command: Str,
   stdout: Str,
 ) {
-  with_files(files.map(((path, text)) => (path[..], text.bytes[..])), () => {
+  with_files(files, () => {
     on_host(() => {
       top = io.Folder.open_to_edit(".")
       for (path, _) in files {
@@ -898,7 +902,7 @@ test "the extra is the folder that a named link leads to, by its other name" wit
 
 test "a named link stays in a kept, near or longer path" with scenarios {
   files = project("f/archive", [("plan", "plan one")]) + project("f/v2", [("plan", "plan two")])
-  with_files(files.map(((path, text)) => (path[..], text.bytes[..])), () => {
+  with_files(files, () => {
     on_host(() => file_details.make_symlink("f/v2", "latest"))
     (command, lines) = each(
       ("latest f/archive f/v2", "  keep   latest\n  near   f/archive\n"),
