@@ -1,25 +1,9 @@
 // These tests run the real main on a simulated machine.
 import file_details
 import io
-import sim
 import system { FileTime }
 import server/scenarios { CommandResult, main_host, run_command, start_command }
-
-// Runs the scene on a machine that has these files, each of which is a path and its text.
-fn with_files(files: [(Text, Text)], scene: fn()) {
-  as_bytes = files.map(((path, text)) => (path[..], text.bytes[..]))
-  scenarios.run(main, autostart: false, files: as_bytes, scene)
-}
-
-fn on_host(change: fn()) { main_host().run_function(change) }
-
-test "a folder that's named twice, or inside another, is scanned once" with scenarios {
-  with_files([("d/a/x", "1"), ("d/y", "22")], () => {
-    on_host(() => file_details.make_symlink("d", "alias"))
-    expect run_command(each("d", "d d/", "d/a d", "d d/a", "d alias"))
-      == CommandResult { stdout: "Scanned 2 files in 2 folders: no duplicates.\n" }
-  })
-}
+import ./runs/machine { expect_report, lines_in, on_host, project, run_with_change, with_files }
 
 test "links aren't followed, and two names are one file" with scenarios {
   with_files([("d/x", "1"), ("e/y", "1")], () => {
@@ -30,16 +14,6 @@ test "links aren't followed, and two names are one file" with scenarios {
 
     expect run_command("d")
       == CommandResult { stdout: "Scanned 1 file in 1 folder: no duplicates.\n" }
-  })
-}
-
-test "another file system is scanned only if it's named" with scenarios {
-  with_files([("d/x", "1"), ("d/mount/y", "22")], () => {
-    main_host().edit_disk(disk => disk.mount("d/mount"))
-    stderr = "dupfolders: d/mount: another file system, which is scanned only if you name it\n"
-    expect run_command("d")
-      == CommandResult { stdout: "Scanned 1 file in 2 folders: no duplicates.\n", stderr }
-    expect run_command("d d/mount").stdout.starts_with("Scanned 2 files")
   })
 }
 
@@ -193,15 +167,6 @@ test "contained folders are listed with the identical ones, by their waste" with
   })
 }
 
-// Runs the command, and makes the change before each of its file operations in turn.
-fn run_with_change(command: Str, last_operation: Int, change: concurrent fn()) -> CommandResult {
-  operation = each(1..=last_operation)
-  (result, changed) =
-    sim.pause_at_file_operation(operation, 1m, () => run_command(command), _ => change())
-  if operation == last_operation { expect changed is none }  // So no operation was left out.
-  result
-}
-
 test "files that trade their contents at any point of a run aren't duplicates" with scenarios {
   // They differ only where no sample looks.
   one = "x".repeat(5000) + "1" + "x".repeat(15_000)
@@ -232,45 +197,12 @@ test "a folder's only copy of a file isn't missed if it moves during a run" with
   })
 }
 
-test "the copy in the folder that's named first is kept, however deep it is" with scenarios {
-  with_files([("dd/s/x", "1"), ("dd/s/own", "22"), ("d/x", "1"), ("d/own", "333")], () => {
-    expect run_command("dd/ d").stdout.contains("  keep   dd/s/x\n  extra  d/x\n")
-    expect run_command("d dd/").stdout.contains("  keep   d/x\n  extra  dd/s/x\n")
-  })
-}
-
-test "the folder that's named first is kept even if it's inside a later one" with scenarios {
-  with_files([("d/copy/x", "1"), ("d/master/x", "1")], () => {
-    expect run_command("d/master d").stdout.contains("  keep   d/master\n  extra  d/copy\n")
-  })
-}
-
-// Returns the files of one version of a project, which has these besides the usual four.
-fn project(folder: Str, more: [(Str, Str)]) -> List<(Text, Text)> {
-  usual: List<(Str, Str)> = [
-    ("a", "alpha"),
-    ("b", "bravo!"),
-    ("docs/c", "charlie"),
-    ("docs/d", "delta ok"),
-  ]
-  lines_in(folder, usual) + lines_in(folder, more)
-}
-
-// Returns files in this folder, each of which has one line.
-fn lines_in(folder: Str, files: [(Str, Str)]) -> List<(Text, Text)> {
-  files.map(((path, line)) => ("{folder}/{path}", "{line}\n"))
-}
-
 const four_photos: List<(Str, Str)> = [
   ("photos/p1", "11111111111"),
   ("photos/p2", "222222222222"),
   ("photos/p3", "3333333333333"),
   ("photos/p4", "44444444444444"),
 ]
-
-fn expect_report(files: [(Text, Text)], command: Str, stdout: Str) {
-  with_files(files, () => { expect run_command(command) == CommandResult { stdout } })
-}
 
 fn work_and_old() -> List<(Text, Text)> {
   project("work", [("docs/plan", "plan two")]) + project("old", [("docs/plan", "plan one")])
@@ -649,115 +581,6 @@ test "--help describes --min" with scenarios {
   })
 }
 
-// Returns the .git folder of a repository that was pushed. Three of its files have the same bytes.
-fn pushed(folder: Str) -> List<(Text, Text)> {
-  lines_in("{folder}/.git", [
-    ("HEAD", "ref: main"),
-    ("ORIG_HEAD", "c0ffee"),
-    ("refs/heads/main", "c0ffee"),
-    ("refs/remotes/origin/main", "c0ffee"),
-  ])
-}
-
-test "the repeats inside a .git folder aren't extra" with scenarios {
-  files = pushed("g") + lines_in("g", [("a", "alpha")])
-  expect_report(files, "g", "Scanned 5 files in 6 folders: no duplicates.\n")
-}
-
-test "a .git folder goes with the folder above it" with scenarios {
-  files =
-    pushed("d/job") + pushed("d/old") + lines_in("d", [("job/a", "alpha"), ("old/a", "alpha")])
-  expect_report(
-    files,
-    "d",
-    """
-      37 B wasted: identical folders (5 files each)
-        keep   d/job
-        extra  d/old
-
-      Scanned 10 files in 13 folders: 37 B wasted in 1 finding.
-
-      """,
-  )
-}
-
-test "a whole .git folder can be extra" with scenarios {
-  files = pushed("site")
-    + pushed("fork")
-    + lines_in("site", [("page", "site page"), ("y", "y")])
-    + lines_in("fork", [("page", "fork page"), ("x", "x")])
-  expect_report(
-    files,
-    "site fork",
-    """
-      31 B wasted: identical folders (4 files each)
-        keep   site/.git
-        extra  fork/.git
-
-      Scanned 12 files in 12 folders: 31 B wasted in 1 finding.
-
-      """,
-  )
-}
-
-// Returns the files of a clone, which has one object of its own.
-fn clone_in(folder: Str, own_object: Str) -> List<(Text, Text)> {
-  lines_in("{folder}/.git/objects", [("o1", "1"), ("o2", "22"), ("o3", "333"), ("o4", "4444")])
-    + lines_in(folder, [
-      (".git/objects/{own_object}", "{folder} work"),
-      (".git/hooks/h", "hook"),
-      (".git/index", "index of {folder}"),
-      (".git/config", "config of {folder}"),
-      (".github/ci", "echo echo"),
-      ("logo", "charlie"),
-      ("page", "{folder} page"),
-    ])
-}
-
-test "nothing in a second clone's .git is extra or near, but .github is ordinary" with scenarios {
-  expect_report(
-    clone_in("site", "o5") + clone_in("fork", "o6"),
-    "site fork",
-    """
-      10 B wasted: identical folders (1 file each)
-        keep   site/.github
-        extra  fork/.github
-
-      8 B wasted: identical files
-        keep   site/logo
-        extra  fork/logo
-
-      Scanned 22 files in 10 folders: 18 B wasted in 2 findings.
-
-      """,
-  )
-}
-
-test "a .git folder is noticed if it's named, or if what's named is in it" with scenarios {
-  with_files(pushed("g"), () => {
-    on_host(() => {
-      file_details.make_symlink("g/.git", "whole")
-      file_details.make_symlink("g/.git/refs", "part")
-    })
-
-    command = each("g/.git", "g/.git/", "g/.git/refs/heads g/.git/refs/remotes", "whole", "part")
-    expect run_command(command).stdout.ends_with("no duplicates.\n")
-  })
-}
-
-test "what's named by way of a link called .git is inside a .git folder" with scenarios {
-  with_files([("store/s/x", "1"), ("store/s/y", "1")], () => {
-    on_host(() => file_details.make_symlink("store", ".git"))
-    expect run_command(each(".git", ".git/s")).stdout.ends_with("no duplicates.\n")
-  })
-}
-
-test "a path that leads out of a .git folder again is ordinary" with scenarios {
-  with_files([("g/.git/HEAD", "main"), ("g/s/x", "1"), ("g/s/y", "1")], () => {
-    expect run_command("g/.git/../s").stdout.contains("  extra  g/.git/../s/y\n")
-  })
-}
-
 // work and old/backup are each near the other, and work is also near old.
 fn work_and_backup() -> List<(Text, Text)> {
   numbered: List<Text> = ["work", "old", "old/backup"]
@@ -884,102 +707,6 @@ test "a whole copy of a near folder's subfolder is one finding" with scenarios {
     """)
 }
 
-test "the extra is the folder that a named link leads to, by its other name" with scenarios {
-  with_files([("f/archive/x", "four"), ("f/v2/x", "four")], () => {
-    on_host(() => file_details.make_symlink_below(io.Folder.open_to_edit("."), "f/latest", "v2"))
-    expect run_command("f/archive f/latest{each("", "/")} f/v2") == CommandResult {
-      stdout: """
-        4 B wasted: identical folders (1 file each)
-          keep   f/archive
-          extra  f/v2
-
-        Scanned 2 files in 2 folders: 4 B wasted in 1 finding.
-
-        """,
-    }
-  })
-}
-
-test "a named link stays in a kept, near or longer path" with scenarios {
-  files = project("f/archive", [("plan", "plan one")]) + project("f/v2", [("plan", "plan two")])
-  with_files(files, () => {
-    on_host(() => file_details.make_symlink("f/v2", "latest"))
-    (command, lines) = each(
-      ("latest f/archive f/v2", "  keep   latest\n  near   f/archive\n"),
-      ("f/archive latest f/v2", "  near   latest\n  diff   latest/plan\n"),
-      ("--near 0 f/archive latest f/v2", "  keep   f/archive/docs\n  extra  latest/docs\n"),
-    )
-    expect run_command(command).stdout.contains(lines)
-  })
-}
-
-test "a named link's old folder isn't the extra if the link changes during a run" with scenarios {
-  with_files([("archive/x", "1"), ("v2/x", "2"), ("v3/x", "1")], () => {
-    on_host(() => file_details.make_symlink("v2", "latest"))
-    result = run_with_change("archive latest", 90, () => on_host(() => {
-      file_details.make_symlink("v3", "next")
-      io.Folder.open_to_edit(".").rename("next", "latest")
-    }))
-
-    expect result.stdout.contains("Scanned") and not result.stdout.contains("/v2")
-  })
-}
-
-// Some ways to name three identical folders. `leads_to` is below f.
-table Spelling   | text: Str        | leads_to: Str | is_link: Bool {
-  one            | "f/v1"           | "v1"          | false
-  two            | "f/v2"           | "v2"          | false
-  two_slash      | "f/v2/"          | "v2"          | false
-  two_by_link    | "alias/v2"       | "v2"          | false
-  latest         | "f/latest"       | "v2"          | true
-  latest_slash   | "f/latest/"      | "v2"          | true
-  latest_slashes | "alias/latest//" | "v2"          | true
-  link_to_link   | "f/newest"       | "v2"          | true
-  three          | "f/v3"           | "v3"          | false
-  draft          | "f/draft"        | "v3"          | true
-}
-
-type Spellings = List<Spelling> where 1 <= it.size <= 5
-
-test "however folders are named, each extra is a folder's own name" (named: Spellings)
-    with scenarios {
-  set_time_limit(120s)
-  with_files([("f/v1/x", "1"), ("f/v2/x", "1"), ("f/v3/x", "1")], () => {
-    real = main_host().run_function(() => {
-      for (link, to) in [
-        ("alias", "f"),
-        ("f/latest", "v2"),
-        ("f/newest", "latest"),
-        ("f/draft", "v3"),
-      ] {
-        file_details.make_symlink_below(io.Folder.open_to_edit("."), link, to)
-      }
-
-      io.real_path("f")
-    })
-
-    var expected = List<Text>()
-    for folder, names in named.group_by(name => Text(name.leads_to)) {
-      own = names.first_where(name => not name.is_link)
-      expected.push(
-        if expected.is_empty() {
-          "  keep   {names[0].text}"
-        } else if own is some(name) {
-          "  extra  {name.text}"
-        } else {
-          "  extra  {real}/{folder}"
-        }
-      )
-    }
-
-    lines = run_command(named.map(name => name.text).join(" ")).stdout
-      .lines()
-      .filter(line => line.starts_with(" "))
-      .join("\n")
-    expect lines == if expected.size > 1 { expected.join("\n") } else { "" }
-  })
-}
-
 test "a copy is found inside its wrappers, and a backup inside its own folder" with scenarios {
   job: List<(Str, Str)> = [("a", "alpha"), ("docs/b", "bravo!")]
   pics: List<(Str, Str)> = [("c", "charlie"), ("d", "delta ok")]
@@ -1047,27 +774,6 @@ test "a folder with an empty file is contained only in one with that name" with 
   )
 }
 
-test "a folder that's named first and again is kept, and its own repeat is listed" with scenarios {
-  repeats: List<(Str, Str)> = [("a", "alpha"), ("b", "alpha")]
-  files = lines_in("d/copy", repeats) + lines_in("d/master", repeats)
-  expect_report(
-    files,
-    "d/master d d/master",
-    """
-      12 B wasted: identical folders (2 files each)
-        keep   d/master
-        extra  d/copy
-
-      6 B wasted: identical files
-        keep   d/master/a
-        extra  d/master/b
-
-      Scanned 4 files in 3 folders: 18 B wasted in 2 findings.
-
-      """,
-  )
-}
-
 test "a version that's near only the next one has that as its kept folder" with scenarios {
   shared: List<(Str, Str)> = [("a", "alpha"), ("b", "bravo!"), ("c", "charlie")]
   files = lines_in("v1", shared + [("d", "d one"), ("e", "e one")])
@@ -1088,47 +794,6 @@ test "a version that's near only the next one has that as its kept folder" with 
         diff   v1/e
 
       Scanned 15 files in 3 folders: 58 B wasted in 2 findings.
-
-      """,
-  )
-}
-
-test "a folder above a .git folder can be near, by the files in that too" with scenarios {
-  shared: List<(Str, Str)> = [
-    ("a", "alpha"),
-    ("b", "bravo!"),
-    (".git/HEAD", "charlie"),
-    (".git/config", "delta ok"),
-  ]
-  files = lines_in("work", shared + [(".git/index", "index two")])
-    + lines_in("old", shared + [(".git/index", "index one")])
-  expect_report(
-    files,
-    "work old",
-    """
-      30 B wasted: nearly the same folders (4 of 5 files match)
-        keep   work
-        near   old
-        diff   old/.git/index
-
-      Scanned 10 files in 4 folders: 30 B wasted in 1 finding.
-
-      """,
-  )
-}
-
-test "a file inside .git can be kept, and a bare repository is ordinary" with scenarios {
-  files = lines_in("g/.git/refs", [("x", "alpha"), ("y", "alpha"), ("own", "bravo!")])
-    + lines_in("site.git", [("z", "alpha"), ("own", "charlie")])
-  expect_report(
-    files,
-    "g/.git/refs site.git",
-    """
-      6 B wasted: identical files
-        keep   g/.git/refs/x
-        extra  site.git/z
-
-      Scanned 5 files in 2 folders: 6 B wasted in 1 finding.
 
       """,
   )
