@@ -1,22 +1,26 @@
-// Makes drives on a fake disk, for the tests of near folders.
+// Makes drives on a fake disk, for the tests that scan one, and outlines what a survey finds there.
 import file_details
 import io
 import system { FileTime }
 import ./contents { Contents }
+import ./findings { Finding }
 import ./matching
 import ./scan
+import ./survey
 import ./tree { EntryId, Tree }
 
 const signs = ascii_set("=>:|")
 
-fn disk_path(path: Str) -> Path {
+// Returns the Path for a test's own text, such as "d/a/x".
+pub fn disk_path(path: Str) -> Path {
   here: Path = "."
-  here.inside("d/{path}") else panic("a test's paths are relative")
+  here.inside(path) else panic("a test's paths are relative")
 }
 
 // Makes entries below d, one for each word. `a/x=1` is a file with that text, `a/x=1@5` is one that
 // was modified at 5 s and not at 0 s, `a/x>y` is a symbolic link, `a/x:b/x` is a hard link to b/x,
-// and `a/x|` is a pipe. `a/x,y` is short for `a/x=x a/y=y`.
+// and `a/x|` is a pipe. `a/x,y` is short for `a/x=x a/y=y`. A file that's already there is
+// replaced.
 pub fn make(words: Str) {
   io.make_folders("d", durable: false)
   for word in words.words() {
@@ -28,19 +32,43 @@ pub fn make(words: Str) {
       continue
     }
 
-    path = entry[..sign]
+    path = "d/{entry[..sign]}"
     rest = entry[sign + 1..]
-    if path.cut_last('/') is (above, some(_)) { io.make_folders(disk_path(above), durable: false) }
+    io.make_folders(disk_path(path.cut_last('/').0), durable: false)
     match entry[sign] {
       '=' => io.save(disk_path(path), rest, durable: false)
-      '>' => file_details.make_symlink_below(io.Folder.open_to_edit("d"), path, rest)
-      ':' => file_details.make_hard_link(disk_path(rest), disk_path(path))
+      '>' => file_details.make_symlink_below(io.Folder.open_to_edit("."), path, rest)
+      ':' => file_details.make_hard_link(disk_path("d/{rest}"), disk_path(path))
       else => file_details.make_pipe(disk_path(path), 0o600)
     }
 
     if entry[sign] is '=' | '>' { file_details.set_times(disk_path(path), time, time) }
   }
 }
+
+// Returns a line for each finding, with its waste, its kept entry and its extra ones.
+pub fn outline(surveyed: (Tree, List<Finding>)) -> List<Text> {
+  (tree, all) = surveyed
+  all.map(finding => {
+    extras = finding.extras.map(id => tree.path_below_top(id)).join(" ")
+    kept = tree.path_below_top(finding.kept)
+    sign = match finding.relation {
+      :near(near) => {
+        lines =
+          near.unmatched.map(line => "{line.difference.name} {tree.path_below_top(line.file)}")
+        return "{finding.waste}: {kept} ~ {tree.path_below_top(near.folder)}, {lines.join(", ")}"
+      }
+      :same_folder => "=="
+      :contained => "has"
+      :same_file => "="
+    }
+
+    "{finding.waste}: {kept} {sign} {extras}"
+  })
+}
+
+// Surveys d, and outlines the findings.
+pub fn found() -> List<Text> { outline(survey.survey(["d"])) }
 
 // Scans these folders, and compares their files.
 pub fn scanned(paths: [Path] = ["d"]) -> (Tree, Contents) {

@@ -3,7 +3,7 @@
 import file_details
 import io
 import system { FakeDisk }
-import ./drives { Version, Versions }
+import ./drives { Version, Versions, disk_path }
 import ./findings { Finding, Relation }
 import ./likeness { Limit }
 import ./selection
@@ -54,11 +54,6 @@ fn Item.is_in(self, path: Str) -> Bool { @path == path or @path.starts_with("{pa
 fn Item.says(self) -> Text {
   if @is_symlink { return "a link to {@text}" }
   if @text.is_empty() { "an empty {@path.cut_last('/').1 else @path}" } else { @text }
-}
-
-fn disk_path(path: Str) -> Path {
-  here: Path = "."
-  here.inside(path) else panic("the model's paths are relative")
 }
 
 fn Model.add(edit self, item: Item, linked_to: Str? = none) {

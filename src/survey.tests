@@ -2,19 +2,9 @@ import file_details
 import io
 import system { FakeDisk }
 import tasks
-import ./drives { make }
+import ./drives { found, make, outline }
 
 with Fs, Disk, FileInfo, FileControl = FakeDisk.new()
-
-// Writes files below d. Each word of `files` is a path, an equals sign and the file's text.
-fn write(files: Str) {
-  for word in files.words() {
-    (path, some(text)) = word.cut('=') else panic("a word has an equals sign")
-    Fs.files["d/{path}"] = copy text.bytes
-  }
-}
-
-fn found() -> List<Text> { outline(survey(["d"])) }
 
 // Like `found`, with a change that comes after all the files were compared.
 fn found_after(change: fn(), paths: [Path] = ["d"]) -> List<Text> {
@@ -25,64 +15,41 @@ fn found_after(change: fn(), paths: [Path] = ["d"]) -> List<Text> {
   outline(conclude(drive, matches, likeness.default_limit))
 }
 
-// Returns a line for each finding, with its waste, its kept entry and its extra ones.
-fn outline(surveyed: (Tree, List<Finding>)) -> List<Text> {
-  (tree, all) = surveyed
-  all.map(finding => {
-    extras = finding.extras.map(id => tree.path_below_top(id)).join(" ")
-    kept = tree.path_below_top(finding.kept)
-    sign = match finding.relation {
-      :near(near) => {
-        lines =
-          near.unmatched.map(line => "{line.difference.name} {tree.path_below_top(line.file)}")
-        return "{finding.waste}: {kept} ~ {tree.path_below_top(near.folder)}, {lines.join(", ")}"
-      }
-      :same_folder => "=="
-      :contained => "has"
-      :same_file => "="
-    }
-
-    "{finding.waste}: {kept} {sign} {extras}"
-  })
-}
-
 test "identical folders are one finding, and the one nearest the top is kept" {
-  write("a/old/p/x=1 a/old/p/s/y=22 a/own=333 p/x=1 p/s/y=22 q/x=1 q/s/y=22")
+  make("a/old/p/x=1 a/old/p/s/y=22 a/own=333 p/x=1 p/s/y=22 q/x=1 q/s/y=22")
   expect found() == ["6: p == a/old/p q"]
 }
 
 test "a match from a pair to the outside is listed by its kept name" {
-  write("a/s/x=1 a/y=22 a/w=333 b/s/x=1 b/y=22 b/w=333 s/x=1 z=22")
+  make("a/s/x=1 a/y=22 a/w=333 b/s/x=1 b/y=22 b/w=333 s/x=1 z=22")
   expect found() == ["6: a == b", "1: a/s == s", "2: a/y = z"]
 }
 
 test "a repeat within the kept folder is listed once" {
-  write("a/x=1 a/y=1 b/x=1 b/y=1")
+  make("a/x=1 a/y=1 b/x=1 b/y=1")
   expect found() == ["2: a == b", "1: a/x = a/y"]
 }
 
 test "a folder of hard links wastes nothing" {
-  write("a/x=1")
-  io.make_folders("d/b")
-  file_details.make_hard_link("d/a/x", "d/b/x")
+  make("a/x=1 b/x:a/x")
   expect found().is_empty()
 
-  write("c/x=1")
+  make("c/x=1")
   expect found() == ["1: a == c"]
 
-  write("a/y=22 b/y=22 c/y=22")
+  make("a/y=22 b/y=22 c/y=22")
   expect found() == ["5: a == b c"]
 }
 
 test "folders with nothing but empty files and folders aren't reported" {
-  write("a/x= b/x=")
+  make("a/x= b/x=")
   io.make_folders("d/c")
   io.make_folders("d/e")
   expect found().is_empty()
 }
 
 test "folders with something that can't be compared aren't identical" {
-  write("a/x=1 a/s/y=22 b/x=1 b/s/y=22")
+  make("a/x=1 a/s/y=22 b/x=1 b/s/y=22")
   for folder in ["a", "b"] {
     match each(0..3) {
       0 => file_details.chmod("d/{folder}/s/y", 0)
@@ -98,65 +65,64 @@ test "folders with something that can't be compared aren't identical" {
 }
 
 test "a folder is contained whatever its files are called, and wherever they are" {
-  write("all/p/one=1 all/p/q/two=22 all/p/three=333 all/four=4444 some/x=1 some/s/y=22")
+  make("all/p/one=1 all/p/q/two=22 all/p/three=333 all/four=4444 some/x=1 some/s/y=22")
   expect found() == ["3: all/p has some"]
 }
 
 test "one file of its own keeps a folder from being contained" {
-  write("a/x=1 a/y=22 a/own=333 b/x=1 b/y=22 b/own=444")
+  make("a/x=1 a/y=22 a/own=333 b/x=1 b/y=22 b/own=444")
   expect found() == ["2: a/y = b/y", "1: a/x = b/x"]
 }
 
 test "of folders that contain each other, one is kept" {
-  write("a/x=1 b/y=1 c/z=1")
+  make("a/x=1 b/y=1 c/z=1")
   expect found() == ["1: a has b", "1: a has c"]
 }
 
 test "a container that turns out to be extra is replaced by the one that's kept" {
-  write("a/x=1 b/y=1 b/z=1 c/v=1 c/own=22")
+  make("a/x=1 b/y=1 b/z=1 c/v=1 c/own=22")
   expect found() == ["2: c has b", "1: c has a"]
 }
 
 test "identical folders that another contains are one finding" {
-  write("a/x=1 b/x=1 c/x=1 c/own=22")
+  make("a/x=1 b/x=1 c/x=1 c/own=22")
   expect found() == ["2: c has a b"]
 }
 
 test "a folder that only wraps a copy is passed over for the copy" {
-  write("old/2019/p/x=1 old/2019/p/y=22 p/x=1 p/y=22")
+  make("old/2019/p/x=1 old/2019/p/y=22 p/x=1 p/y=22")
   expect found() == ["3: p == old/2019/p"]
 }
 
 test "a folder can repeat the one that it's in" {
-  write("p/x=1 p/s/y=22 p/backup/x=1 p/backup/s/y=22 own=333")
+  make("p/x=1 p/s/y=22 p/backup/x=1 p/backup/s/y=22 own=333")
   expect found() == ["3: p has p/backup"]
 }
 
 test "scattered copies don't make the top a container" {
-  write("a/x=1 a/y=22 b/x=1 b/own=333 c/y=22 c/own=4444")
+  make("a/x=1 a/y=22 b/x=1 b/own=333 c/y=22 c/own=4444")
   expect found() == ["2: a/y = c/y", "1: a/x = b/x"]
 }
 
 test "a folder isn't contained in itself, or by its own repeats" {
-  write("a/x=1 a/y=1")
+  make("a/x=1 a/y=1")
   expect found() == ["1: a/x = a/y"]
 }
 
 test "an empty file needs one of its name, and a link needs one with its target" {
-  write("a/x=1 a/done= b/x=1 b/own=22 b/todo=")
+  make("a/x=1 a/done= b/x=1 b/own=22 b/todo=")
   expect found() == ["1: a/x = b/x"]
-  write("b/done=")
+  make("b/done=")
   expect found() == ["1: b has a"]
 
-  file_details.make_symlink("x", "d/a/link")
-  file_details.make_symlink("own", "d/b/link")
+  make("a/link>x b/link>own")
   expect found() == ["1: a/x = b/x"]
-  file_details.make_symlink("x", "d/b/another")
+  make("b/another>x")
   expect found() == ["1: b has a"]
 }
 
 test "a folder with an unreadable entry can be kept, but is never extra" {
-  write("a/x=1 a/secret/y=22 b/x=1")
+  make("a/x=1 a/secret/y=22 b/x=1")
   file_details.chmod("d/a/secret", 0)
   expect found() == ["1: a has b"]
 }
@@ -191,7 +157,7 @@ fn Change.make(self, folder: Path) {
 }
 
 test "a folder with an entry that changes after the comparison isn't extra" {
-  write("a/x=1 a/s/y=22 a/own=4444 b/x=1 b/s/y=22")
+  make("a/x=1 a/s/y=22 a/own=4444 b/x=1 b/s/y=22")
   expect found_after(() => {}) == ["3: a has b"]
   change = each(Change.all)
   expect found_after(() => change.make("d/b/s"))
@@ -203,13 +169,13 @@ test "a folder with an entry that changes after the comparison isn't extra" {
 }
 
 test "a kept copy that changes after the comparison doesn't count" {
-  write("a/x=1 a/s/y=22 a/own=4444 b/x=1 b/s/y=22")
+  make("a/x=1 a/s/y=22 a/own=4444 b/x=1 b/s/y=22")
   change: Change = each(:rewrite, :rewrite_and_set_time_back, :remove, :move_folder, :deny)
   expect found_after(() => change.make("d/a/s")) == ["1: a/x = b/x"]
 }
 
 test "nothing is extra in a named folder whose path has come to lead elsewhere" {
-  write("a/x=1 backups/b/x=1")
+  make("a/x=1 backups/b/x=1")
   file_details.make_symlink("backups/b", "d/latest")
   is_link = each(false, true)
   paths: List<Path> = ["d/a", if is_link { "d/latest" } else { "d/backups/b" }]
@@ -220,7 +186,7 @@ test "nothing is extra in a named folder whose path has come to lead elsewhere" 
   rotated = found_after(paths: paths, change: () => {
     io.rename(moved, "d/old")
     if is_replaced {
-      write(if is_link { "latest/x=2" } else { "backups/b/x=2" })
+      make(if is_link { "latest/x=2" } else { "backups/b/x=2" })
     }
   })
 
@@ -228,12 +194,12 @@ test "nothing is extra in a named folder whose path has come to lead elsewhere" 
 }
 
 test "an unreadable file counts even if it's empty or a hard link" {
-  write("a/x=1 b/x=1")
+  make("a/x=1 b/x=1")
   if each(true, false) {
-    write("a/y= b/y=")
+    make("a/y= b/y=")
     file_details.chmod("d/a/y", 0)
   } else {
-    write("a/y=22")
+    make("a/y=22")
     file_details.make_hard_link("d/a/y", "d/b/y")
   }
 
@@ -242,28 +208,23 @@ test "an unreadable file counts even if it's empty or a hard link" {
 }
 
 test "a container can be above one of the identical folders that it contains" {
-  write("a/x=1 a/y=22 c/old/x=1 c/old/y=22 c/p/x=1 c/p/own=333 c/q/y=22 c/q/own=4444")
+  make("a/x=1 a/y=22 c/old/x=1 c/old/y=22 c/p/x=1 c/p/own=333 c/q/y=22 c/q/own=4444")
   expect found() == ["6: c has a c/old"]
 }
 
 test "a folder of hard links into a larger one wastes nothing" {
-  write("a/x=1 a/own=22 c/x=1 c/own=333")
-  io.make_folders("d/b")
-  file_details.make_hard_link("d/a/x", "d/b/y")
+  make("a/x=1 a/own=22 c/x=1 c/own=333 b/y:a/x")
   expect found() == ["1: a/x = c/x"]
 }
 
 test "a folder of hard links isn't reported through a container that turns out to be extra" {
-  write("a/x=1 a/t/y=1")
-  io.make_folders("d/b/s")
-  file_details.make_hard_link("d/a/x", "d/b/s/y")
-  file_details.make_hard_link("d/a/x", "d/b/z")
-  expect found() == ["1: b/s has a"]  // The real copy is in a. This once had "0: a has b".
+  make("a/x=1 a/t/y=1 b/s/y:a/x b/z:a/x")
+  expect found() == ["1: b/s has a"]  // The real copy is in a.
 }
 
 test "whichever call of a survey fails, it shows, and nothing at or above that entry is extra" {
-  write("a/x=1 a/s/y=22 b/x=1 b/s/y=22")
-  for folder in ["a", "b"] { file_details.make_symlink("x", "d/{folder}/link") }
+  make("a/x=1 a/s/y=22 b/x=1 b/s/y=22")
+  make("a/link>x b/link>x")
   call = each(0..=200)
   Fs.failing_calls = [call]
   (tree, all) = survey(["d"]) catch e {
@@ -282,8 +243,8 @@ test "whichever call of a survey fails, it shows, and nothing at or above that e
 }
 
 test "a kept link that gets another target after the comparison doesn't count" {
-  write("a/x=1 a/own=22 b/x=1")
-  for folder in ["a", "b"] { file_details.make_symlink("x", "d/{folder}/link") }
+  make("a/x=1 a/own=22 b/x=1")
+  make("a/link>x b/link>x")
   expect found() == ["1: a has b"]
   retargeted = found_after(() => {
     io.remove("d/a/link")
@@ -294,21 +255,22 @@ test "a kept link that gets another target after the comparison doesn't count" {
 }
 
 test "an empty subfolder keeps folders from being identical, but not from being contained" {
-  write("a/x=1 b/x=1")
+  make("a/x=1 b/x=1")
   io.make_folders("d/b/empty")
   expect found() == ["1: a has b"]
 }
 
 test "of the folders above that repeat one, the nearest is kept" {
-  write("x=1 p/x=1 p/own=22 p/backup/x=1")
+  make("x=1 p/x=1 p/own=22 p/backup/x=1")
   expect found() == ["1: p has p/backup", "1: p/x = x"]
 }
 
 test "a file that's written through a mapping after its comparison, and then closed, isn't extra" {
-  write("a/x=1 a/y=22 b/x=1 b/y=22")
+  make("a/x=1 a/y=22 b/x=1 b/y=22")
   var writers: List<io.File> = [io.open_to_write("d/b/y")]
   surveyed = found_after(() => {
-    write("b/y=33")  // Like a write to a mapped page, this leaves the stamp.
+    // Unlike `make`, this leaves the file's stamp, as a write to a mapped page does.
+    Fs.files["d/b/y"] = copy "33".bytes
     writers.clear()
   })
 
@@ -316,22 +278,20 @@ test "a file that's written through a mapping after its comparison, and then clo
 }
 
 test "a folder is contained even if a part of its container is extra" {
-  write("old/a=1 old/b=2 old/c=3 photos/old/a=1 photos/old/b=2 photos/old/c=3")
-  write("photos/new/d=4 photos/new/e=5 picks/a=1 picks/d=4")
+  make("old/a=1 old/b=2 old/c=3 photos/old/a=1 photos/old/b=2 photos/old/c=3")
+  make("photos/new/d=4 photos/new/e=5 picks/a=1 picks/d=4")
   expect found() == ["3: old == photos/old", "2: photos has picks"]
 }
 
 test "a reported pair's extra doesn't make a container for a part of its kept folder" {
-  write("a/s/x=1 a/s/y=2 a/z=3 c/old/s/x=1 c/old/s/y=2 c/old/z=3 c/own=4")
-  write("p/x=1 p/own=5 q/y=2 q/own=6")
+  make("a/s/x=1 a/s/y=2 a/z=3 c/old/s/x=1 c/old/s/y=2 c/old/z=3 c/own=4")
+  make("p/x=1 p/own=5 q/y=2 q/own=6")
   expect found() == ["3: a == c/old", "1: a/s/x = p/x", "1: a/s/y = q/y"]
 }
 
 test "a folder of hard links isn't reported, though some of them lead into an extra" {
-  write("old/a=1 old/b=2 old/c=3 photos/old/a=1 photos/old/b=2 photos/old/c=3 photos/new/d=4")
-  io.make_folders("d/picks")
-  file_details.make_hard_link("d/photos/old/a", "d/picks/a")
-  file_details.make_hard_link("d/photos/new/d", "d/picks/d")
+  make("old/a=1 old/b=2 old/c=3 photos/old/a=1 photos/old/b=2 photos/old/c=3 photos/new/d=4")
+  make("picks/a:photos/old/a picks/d:photos/new/d")
   expect found() == ["2: old == photos/old", "1: old/a = picks/a"]
 }
 
@@ -340,9 +300,9 @@ type Order = List<u8> where it.size <= 4
 test "the kept copy is in the folder that's named first, however they nest" (order: Order) {
   folders: List<Path> = ["d", "d/a", "d/a/s", "d/b", "d/b/mount"]
   for index, folder in folders {
-    Fs.files["{folder.display()}/x"] = copy "same".bytes
-    Fs.files["{folder.display()}/y"] = copy "same".bytes
-    Fs.files["{folder.display()}/own"] = copy "{index}".bytes
+    prefix = "{folder.display()}/"
+    below = prefix.trim_prefix("d/")
+    make("{below}x=same {below}y=same {below}own={index}")
   }
 
   Fs.mount("d/b/mount")
@@ -353,7 +313,7 @@ test "the kept copy is in the folder that's named first, however they nest" (ord
 }
 
 test "every entry gets a last check, whether or not it's repeated" {
-  write("a/x=1 a/s/y=22 a/s/empty= b/x=1 own=333")
+  make("a/x=1 a/s/y=22 a/s/empty= b/x=1 own=333")
   io.make_folders("d/b/hollow")
   file_details.make_symlink("x", "d/a/link")
   drive = scan.scan(["d"])
