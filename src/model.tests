@@ -146,6 +146,10 @@ fn Model.of_words(words: [Text], denied: u8?, near_limit: Limit) -> Model {
   model
 }
 
+fn Model.of_versions(versions: [Version], denied: u8?, near_limit: Limit) -> Model {
+  Model.of_words(drives.words_of(versions), denied, near_limit)
+}
+
 fn Model.at(self, path: Str) -> List<Item> { @items.filter(item => item.is_in(path)) }
 
 fn Model.folders(self) -> List<Text> {
@@ -561,10 +565,10 @@ test "the same holds on a drive of versions of one project" (
   denied: u8?,
   is_strict: Bool,
 ) {
-  check_report(Model.of_words(drives.words_of(versions), denied, if is_strict { 1 } else { 20 }))
+  check_report(Model.of_versions(versions, denied, if is_strict { 1 } else { 20 }))
 }
 
-test "a drive on which a pair of subfolders once blocked an outer pair, by way of a third" {
+test "an outer pair outranks a pair of subfolders, even by way of a third folder" {
   versions: Versions = [
     Version { home: :a, is_small: true, edits: [(0, :removed), (2, :symlink)] },
     Version { home: :b_j, is_small: false, edits: [] },
@@ -572,10 +576,10 @@ test "a drive on which a pair of subfolders once blocked an outer pair, by way o
     Version { home: :e, is_small: false, edits: [] },
   ]
 
-  check_report(Model.of_words(drives.words_of(versions), 3, 20))
+  check_report(Model.of_versions(versions, 3, 20))
 }
 
-test "a drive on which a contained folder was once called near, after the one above it" {
+test "a contained folder isn't near, even if the one above it is near for a round" {
   versions: Versions = [
     Version { home: :c, is_small: false, edits: [(0, :rewritten_later)] },
     Version { home: :b, is_small: true, edits: [] },
@@ -584,10 +588,10 @@ test "a drive on which a contained folder was once called near, after the one ab
     Version { home: :b_j, is_small: false, edits: [(1, :rewritten)] },
   ]
 
-  check_report(Model.of_words(drives.words_of(versions), none, 20))
+  check_report(Model.of_versions(versions, none, 20))
 }
 
-test "a drive on which a contained folder was once called near, after a tie flipped" {
+test "a contained folder isn't near, however a tie between versions falls" {
   versions: Versions = [
     Version { home: :a_j, is_small: false, edits: [(0, :symlink)] },
     Version { home: :b, is_small: true, edits: [(0, :empty)] },
@@ -595,10 +599,10 @@ test "a drive on which a contained folder was once called near, after a tie flip
     Version { home: :e, is_small: false, edits: [(1, :rewritten)] },
   ]
 
-  check_report(Model.of_words(drives.words_of(versions), 1, 20))
+  check_report(Model.of_versions(versions, 1, 20))
 }
 
-test "a folder's containers have only extra copies of some of its files, so it has to stay" {
+test "a folder stays if its containers have only extra copies of some of its files" {
   versions: Versions = [
     Version { home: :e, is_small: false, edits: [(2, :removed)] },
     Version { home: :c, is_small: true, edits: [(0, :symlink)] },
@@ -607,10 +611,10 @@ test "a folder's containers have only extra copies of some of its files, so it h
     Version { home: :c_j, is_small: false, edits: [] },
   ]
 
-  check_report(Model.of_words(drives.words_of(versions), 0, 1))
+  check_report(Model.of_versions(versions, 0, 1))
 }
 
-test "a drive on which a contained folder was once called near, after a container changed" {
+test "a contained folder isn't near, even if a pair changes its container" {
   versions: Versions = [
     Version { home: :e, is_small: false, edits: [(2, :rewritten_later)] },
     Version { home: :c_j, is_small: false, edits: [(1, :rewritten)] },
@@ -618,10 +622,10 @@ test "a drive on which a contained folder was once called near, after a containe
     Version { home: :a_j, is_small: false, edits: [(2, :rewritten), (0, :rewritten_later)] },
   ]
 
-  check_report(Model.of_words(drives.words_of(versions), none, 1))
+  check_report(Model.of_versions(versions, none, 1))
 }
 
-test "a drive on which the pairs and the other findings change each other in a circle" {
+test "the rounds end even if the pairs and the other findings change each other in a circle" {
   versions: Versions = [
     Version { home: :a, is_small: false, edits: [(0, :empty), (2, :rewritten_later)] },
     Version { home: :b, is_small: false, edits: [(0, :removed)] },
@@ -629,10 +633,10 @@ test "a drive on which the pairs and the other findings change each other in a c
     Version { home: :b_j, is_small: false, edits: [] },
   ]
 
-  check_report(Model.of_words(drives.words_of(versions), none, 1))
+  check_report(Model.of_versions(versions, none, 1))
 }
 
-test "a drive on which a pair was once missed, as a tie flipped back and forth" {
+test "a pair is found even if a tie could fall the other way in each round" {
   versions: Versions = [
     Version { home: :a, is_small: false, edits: [(0, :symlink)] },
     Version { home: :c, is_small: false, edits: [(2, :empty), (1, :rewritten)] },
@@ -640,10 +644,10 @@ test "a drive on which a pair was once missed, as a tie flipped back and forth" 
     Version { home: :a_k, is_small: false, edits: [] },
   ]
 
-  check_report(Model.of_words(drives.words_of(versions), none, 20))
+  check_report(Model.of_versions(versions, none, 20))
 }
 
-test "a drive on which the best folder to keep leads back, until another pair gets its best" {
+test "a pair gets its best kept folder, though that leads back until another pair gets its own" {
   versions: Versions = [
     Version { home: :c_j, is_small: false, edits: [(0, :symlink)] },
     Version { home: :b, is_small: false, edits: [] },
@@ -651,10 +655,10 @@ test "a drive on which the best folder to keep leads back, until another pair ge
     Version { home: :c, is_small: false, edits: [(0, :rewritten_later)] },
   ]
 
-  check_report(Model.of_words(drives.words_of(versions), none, 20))
+  check_report(Model.of_versions(versions, none, 20))
 }
 
-test "a drive on which a container was once missed" {
+test "a folder that's above only one of two identical folders can contain them both" {
   check_report(Model.build([
     :write(:a_t, :x, :one),
     :write(:a, :z, :two),
@@ -665,7 +669,7 @@ test "a drive on which a container was once missed" {
   ]))
 }
 
-test "a kept folder has a repeat of its own, and an identical folder of hard links" {
+test "a folder of hard links is no container for the identical one that has a repeat" {
   check_report(Model.build([
     :write(:c_s, :y, :long),
     :link_file(1, :c_s, :z),
@@ -674,7 +678,7 @@ test "a kept folder has a repeat of its own, and an identical folder of hard lin
   ]))
 }
 
-test "the same, with the kept folder in a wrapper" {
+test "a folder of hard links is no container for an identical one that's in a wrapper" {
   check_report(Model.build([
     :write(:c, :z, :one),
     :link_file(1, :b_s, :z),
@@ -732,7 +736,7 @@ test "what's inside a .git folder is spared, and no other choice changes" (steps
 }
 
 test "the same for .git folders among versions of one project" (versions: Versions) {
-  check_git_is_spared(Model.of_words(drives.words_of(versions), none, 20), each("a", "j", "s"))
+  check_git_is_spared(Model.of_versions(versions, none, 20), each("a", "j", "s"))
 }
 
 fn check_words(words: Str) {
@@ -743,15 +747,15 @@ test "a folder isn't passed over for a container that goes itself" {
   check_words("b/x=1 a/t/x=2 a/s/x=1 c/x:a/s/x a/s/y:b/x c/s/y:a/s/x b/s/x=333 a/x:b/s/x")
 }
 
-test "a folder that was only links in one try can go in the next" {
+test "a folder that was only links in one attempt can go in the next" {
   check_words("a/x=1 c/s/y:a/x a/s/x=1 c/s/x:a/s/x a/t/y:a/x b/s/y=1 b/y=1")
 }
 
-test "a folder that was only links in one try can be kept for an identical one in the next" {
+test "a folder that was only links in one attempt can be kept for an identical one in the next" {
   check_words("a/x=2 b/s/x:a/x a/y=2 b/x=1 b/s/y:a/x c/s/y=1 c/s/x:a/x y:b/x")
 }
 
-test "the kept one of identical folders goes late, and the other only has links to its container" {
+test "an extra is more than links to its keep, even if the folder that was kept for it goes late" {
   check_words("c/z=2 c/y=1 a/s/y=2 b/s/y:c/z a/z=333 c/s/x:a/s/y")
 }
 
