@@ -45,6 +45,11 @@ pub data Model { items: List<Item> = [], denied: List<Int> = [], near_limit: Lim
 pub fn Item.has_bytes(self) -> Bool { not @is_symlink and not @text.is_empty() }
 fn Item.is_in(self, path: Str) -> Bool { @path == path or @path.starts_with("{path}/") }
 
+fn Item.says(self) -> Text {
+  if @is_symlink { return "a link to {@text}" }
+  if @text.is_empty() { "an empty {@path.cut_last('/').1 else @path}" } else { @text }
+}
+
 // Making a drive and its model together
 
 fn Model.add(edit self, item: Item, linked_to: Str? = none) {
@@ -194,11 +199,6 @@ pub fn overlap(one: Str, other: Str) -> Bool {
 
 pub fn is_in_any(path: Str, folders: [Text]) -> Bool {
   folders.any(folder => "{path}/".starts_with("{folder}/"))
-}
-
-fn Item.says(self) -> Text {
-  if @is_symlink { return "a link to {@text}" }
-  if @text.is_empty() { "an empty {@path.cut_last('/').1 else @path}" } else { @text }
 }
 
 // Copies and containers
